@@ -1,0 +1,42 @@
+// What the log is made of, and where each position is kept.
+
+pub type Position = Size
+pub type Service = Text
+pub type Count = Size where it >= 1
+
+// How many times the counter has restarted.
+pub type Epoch = Size
+
+// `writer` and `number` tell a line from every other, even one with the same text.
+pub data Line { writer: Size, number: Size, service: Service, text: Text }
+
+// Where to look next for a service's lines: none of them lies between here and the link's owner.
+// The position itself may have become junk, or hold another service's line.
+pub type Link = Position?
+
+// The counter's permission to try for a position.
+pub data Ticket { position: Position, epoch: Epoch, link: Link }
+
+pub data Entry { line: Line, epoch: Epoch, link: Link }
+
+pub type Value = entry(Entry) | junk
+
+// A storage node. The one with rank 0 is the head of its chain.
+pub data NodeId { chain: Size, rank: Size }
+
+// Neighboring positions go to different chains, so that no node sees every line.
+pub data Layout { chains: Count, length: Count }
+
+pub fn Layout.node(self, position: Position, rank: Size) -> NodeId {
+  NodeId { chain: position % @chains, rank }
+}
+
+pub fn Layout.head(self, position: Position) -> NodeId { @node(position, 0) }
+
+pub fn Layout.tail(self, position: Position) -> NodeId { @node(position, @length - 1) }
+
+pub fn position_before(position: Position) -> Position? { Position.of(position - 1) }
+
+expect Layout { chains: 3, length: 2 }.head(7) == NodeId { chain: 1, rank: 0 }
+expect Layout { chains: 3, length: 2 }.tail(6) == NodeId { chain: 0, rank: 1 }
+expect position_before(0) is none and position_before(5) == 4
