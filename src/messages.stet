@@ -1,10 +1,19 @@
 // All that the machines say to each other. A packet may be lost, repeated or overtaken, so each
 // reply says what it's about.
-import ./log { Epoch, NodeId, Position, Value }
+import ./log { Epoch, Link, NodeId, Position, Service, Ticket, Value }
 
 pub type Address = counter | node(NodeId) | writer(Size) | reader(Size)
 
+// A writer's request for a position. It numbers them, so that it can ignore a late reply.
+pub data Ask { number: Size, service: Service }
+
 pub type Message =
+  // To the counter.
+  | ask_position(Ask)
+  | ask_last(Service?)
+  // From the counter.
+  | ticket(Ask, Ticket)
+  | last(Link)
   // To a storage node.
   | write(Position, Value)
   | look(Position)
