@@ -1,4 +1,3 @@
-import ./log { Link }
 import ./messages { Message }
 import ./samples { entry }
 
@@ -64,4 +63,36 @@ test "a repair copies down whatever the head holds" {
   }
 
   expect reader.seen == [Sighting { position: 0, value: at_head }]
+}
+
+// Answers its looks from `values` for one round, and returns the positions that it looked at.
+fn Reader.walk(edit self, values: [Value], last: Position) -> List<Position> {
+  var visited = List<Position>()
+  @hear_last(last)
+  while @tick(layout)?.message is some(:look(position)) {
+    visited.push(position)
+    @hear(position, 2, :holds(position, values[position]))
+  }
+
+  visited
+}
+
+test "a service's reader follows links, and steps back over junk and other services' lines" {
+  values = [
+    entry(0, "api"),
+    entry(1, "db"),
+    entry(2, "api", link: 0),
+    entry(3, "db", link: 1),
+    Value.junk,
+    entry(5, "db", link: 3),
+    entry(6, "api", link: 4),
+    entry(7, "db", link: 5),
+    entry(8, "api", link: 6),
+  ]
+  var reader = Reader.new(0, patience: 5, service: "api")
+  expect reader.walk(values, last: 6) == [6, 4, 3, 2, 0]
+
+  // The next round stops where it meets the first.
+  expect reader.walk(values, last: 8) == [8]
+  expect reader.lines().map(((position, _)) => position) == [0, 2, 6, 8]
 }
