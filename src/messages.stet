@@ -25,3 +25,7 @@ pub type Message =
   | sealed(Epoch, end: Position)  // nothing is stored at or after `end`
 
 pub data Packet { from: Address, to: Address, message: Message }
+
+pub fn Packet.reply(self, take message: Message) -> Packet {
+  Packet { from: @to, to: @from, message }
+}

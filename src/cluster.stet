@@ -1,0 +1,114 @@
+// All the machines, and the packets between them. Its methods are the steps that can happen, and
+// the caller chooses their order. A dead machine is one that takes no more steps.
+import ./counter { Counter }
+import ./log { Layout, NodeId, Position, Service, Ticket, Value }
+import ./messages { Address, Message, Packet }
+import ./reader { Reader }
+import ./storage { Node }
+import ./writer { Outcome, Writer }
+
+pub type Cluster {
+  pub readonly layout: Layout,
+  pub readonly nodes: Map<NodeId, Node>,
+  pub readonly counter: Counter = Counter.new(),
+  pub readonly writers: List<Writer> = [],
+  pub readonly readers: List<Reader> = [],
+  pub readonly in_flight: List<Packet> = [],
+}
+
+// What a delivery did, for the record. No machine sees these.
+pub type Event =
+  | granted(Ticket)
+  | resumed(at: Position)  // the counter has finished sealing
+  | stored(client: Address, node: NodeId, position: Position, value: Value)
+  | tried(writer: Size, Outcome)
+
+pub fn Cluster.new(layout: Layout) -> Cluster {
+  var nodes = Map<NodeId, Node>()
+  for chain in 0..layout.chains {
+    for rank in 0..layout.length { nodes[NodeId { chain, rank }] = Node.new() }
+  }
+
+  Cluster { layout, nodes }
+}
+
+// What each node of a position's chain holds, from head to tail.
+pub fn Cluster.copies(self, position: Position) -> List<Value?> {
+  List.filled_by(
+    @layout.length,
+    rank => copy @nodes[@layout.node(position, rank)].slots.get(position),
+  )
+}
+
+// Returns its id.
+pub fn Cluster.add_writer(edit self) -> Size {
+  id = @writers.size
+  @writers.push(Writer.new(id))
+  id
+}
+
+// Returns its id.
+pub fn Cluster.add_reader(edit self, patience: Size, service: Service? = none) -> Size {
+  id = @readers.size
+  @readers.push(Reader.new(id, patience, service))
+  id
+}
+
+// Gives an idle writer a line to append.
+pub fn Cluster.append(edit self, writer: Size, service: Service, text: Text) {
+  @writers[writer].append(service, text)
+}
+
+pub fn Cluster.restart_counter(edit self) { @counter.restart(@layout) }
+
+pub fn Cluster.tick_counter(edit self) { @in_flight.append(@counter.tick()) }
+
+pub fn Cluster.tick_writer(edit self, id: Size) {
+  if @writers[id].tick(@layout) is some(packet) { @in_flight.push(packet) }
+}
+
+pub fn Cluster.tick_reader(edit self, id: Size) {
+  if @readers[id].tick(@layout) is some(packet) { @in_flight.push(packet) }
+}
+
+// The last packet in flight takes the lost one's index.
+pub fn Cluster.lose(edit self, index: Size) { _ = @in_flight.swap_remove(index) }
+
+pub fn Cluster.repeat(edit self, index: Size) { @in_flight.push(copy @in_flight[index]) }
+
+// The last packet in flight takes the delivered one's index, and any reply goes at the end.
+pub fn Cluster.deliver(edit self, index: Size) -> Event? {
+  packet = @in_flight.swap_remove(index)
+  match packet.to {
+    :counter => @deliver_to_counter(packet)
+    :node(id) => @deliver_to_node(id, packet)
+    :writer(id) => @deliver_to_writer(id, packet)
+    :reader(id) => {
+      @readers[id].receive(@layout, packet)
+      none
+    }
+  }
+}
+
+fn Cluster.deliver_to_counter(edit self, packet: Packet) -> Event? {
+  was_serving = @counter.is_serving()
+  reply = @counter.answer(packet)
+  if reply is some(message) { @in_flight.push(packet.reply(message)) }
+  if reply is some(:ticket(_, ticket)) { return :granted(ticket) }
+  if @counter.is_serving() and not was_serving { :resumed(@counter.first) } else { none }
+}
+
+fn Cluster.deliver_to_node(edit self, id: NodeId, packet: Packet) -> Event? {
+  had = @nodes[id].slots.size
+  reply = try @nodes[id].answer(packet.message)
+  @in_flight.push(packet.reply(reply))
+  if reply is :holds(position, value) and @nodes[id].slots.size > had {
+    return :stored(packet.from, id, position, value)
+  }
+
+  none
+}
+
+fn Cluster.deliver_to_writer(edit self, id: Size, packet: Packet) -> Event? {
+  :tried(id, try @writers[id].receive(@layout, packet))
+}

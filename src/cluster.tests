@@ -1,0 +1,112 @@
+import ./log { Entry, Line }
+import ./samples { entry }
+import ./writer { Receipt }
+
+const layout = Layout { chains: 2, length: 3 }
+
+fn Cluster.deliver_all(edit self) -> List<Event> {
+  var events = List<Event>()
+  while not @in_flight.is_empty() {
+    if @deliver(0) is some(event) { events.push(event) }
+  }
+
+  events
+}
+
+// Lets a writer make this many requests, and delivers them and their replies.
+fn Cluster.run_writer(edit self, id: Size, requests: Size) -> ignorable List<Event> {
+  var events = List<Event>()
+  for _ in 0..requests {
+    @tick_writer(id)
+    events.append(@deliver_all())
+  }
+
+  events
+}
+
+// Starts a writer. Its first request is for a position, and the next three write the chain.
+fn Cluster.start_writer(edit self, service: Str, requests: Size) -> ignorable Size {
+  id = @add_writer()
+  @append(id, service, "up")
+  @run_writer(id, requests)
+  id
+}
+
+// What a new reader reads, in the order that it reads it.
+fn Cluster.read(edit self, service: Service? = none) -> List<Value> {
+  id = @add_reader(patience: 3, service: service)
+  for _ in 0..200 {
+    @tick_reader(id)
+    _ = @deliver_all()
+  }
+
+  @readers[id].seen.map(sighting => sighting.value)
+}
+
+fn Cluster.recover_counter(edit self) -> List<Event> {
+  @restart_counter()
+  @tick_counter()
+  @deliver_all()
+}
+
+test "a position whose writer died before writing becomes junk, and the next is read" {
+  var cluster = Cluster.new(layout)
+  cluster.start_writer("api", requests: 1)
+  cluster.start_writer("api", requests: 4)
+  expect cluster.read() == [Value.junk, entry(1, link: 0)]
+  expect cluster.copies(0) == [some(Value.junk), :junk, :junk]
+}
+
+test "an entry whose writer died partway down the chain is completed" {
+  var cluster = Cluster.new(layout)
+  cluster.start_writer("api", requests: each(2, 3))
+  expect cluster.copies(0)[2] is none
+  expect cluster.read() == [entry(0)]
+  expect cluster.copies(0).all(held => held == entry(0))
+}
+
+test "a slow writer whose position became junk appends at another" {
+  var cluster = Cluster.new(layout)
+  slow = cluster.start_writer("api", requests: 1)
+  expect cluster.read() == [Value.junk]
+  expect cluster.run_writer(slow, 1) == [Event.tried(slow, :lost(0, :to_junk))]
+  cluster.run_writer(slow, 4)
+  expect cluster.read() == [Value.junk, entry(slow, link: 0)]
+}
+
+test "a slow writer whose entry a reader completed still wins, once" {
+  var cluster = Cluster.new(layout)
+  slow = cluster.start_writer("api", requests: 2)
+  expect cluster.read() == [entry(slow)]
+  cluster.run_writer(slow, 10)
+  expect cluster.writers[slow].receipts.map(receipt => receipt.position) == [0]
+  expect cluster.read() == [entry(slow)]
+}
+
+test "a repeated position has one winner, whichever of its writers gets to the head first" {
+  var cluster = Cluster.new(layout)
+  early = cluster.start_writer("api", requests: 1)
+  expect cluster.recover_counter() == [Event.resumed(0)]
+  late = cluster.start_writer("db", requests: 1)
+  if each(true, false) {
+    expect cluster.run_writer(early, 1) == [Event.tried(early, :lost(0, :to_seal))]
+    cluster.run_writer(late, 3)
+  } else {
+    cluster.run_writer(late, 3)
+    expect cluster.run_writer(early, 1) == [Event.tried(early, :lost(0, :to_writer(late)))]
+  }
+
+  cluster.run_writer(early, 4)
+  expect cluster.read() == [entry(late, "db", epoch: 1), entry(early, "api", epoch: 1)]
+}
+
+test "links lead back past a restart to a line that was half-written at the time" {
+  var cluster = Cluster.new(layout)
+  cluster.start_writer("api", requests: 2)
+  cluster.start_writer("db", requests: 4)
+  expect cluster.recover_counter() == [Event.resumed(2)]
+  cluster.start_writer("db", requests: 4)
+  cluster.start_writer("api", requests: 4)
+  expect cluster.read("api")
+    == [entry(3, "api", epoch: 1, link: 1), entry(1, "db"), entry(0, "api")]
+}
