@@ -1,0 +1,17 @@
+import ./log { Count }
+
+// At 100, no run would ever end.
+pub type Percent = Int where 0 <= it <= 99
+
+pub data Settings {
+  seed: Int = 1,            // the same seed and options give the same run
+  lines: Size = 24,         // how many lines to append
+  writers: Count = 4,       // how many writers work at once
+  readers: Count = 2,       // readers of the whole log, besides one for each service
+  chains: Count = 3,        // how many chains of storage nodes
+  chain_length: Count = 3,  // nodes in each chain
+  patience: Size = 40,      // ticks that a reader waits before it repairs a position
+  delay: Count = 2,         // ticks that a packet takes, on average
+  loss: Percent = 3,        // the percentage of packets that are lost
+  repeats: Percent = 2,     // the percentage of packets that arrive again later
+}
