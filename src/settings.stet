@@ -10,8 +10,10 @@ pub data Settings {
   readers: Count = 2,       // readers of the whole log, besides one for each service
   chains: Count = 3,        // how many chains of storage nodes
   chain_length: Count = 3,  // nodes in each chain
+  writer_kills: Size = 4,   // how many lines have their writer killed partway
+  counter_kills: Size = 1,  // how many times the counter is killed
   patience: Size = 40,      // ticks that a reader waits before it repairs a position
   delay: Count = 2,         // ticks that a packet takes, on average
   loss: Percent = 3,        // the percentage of packets that are lost
   repeats: Percent = 2,     // the percentage of packets that arrive again later
-}
+} where writer_kills <= lines, "--writer-kills can't be more than --lines"

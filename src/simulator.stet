@@ -1,14 +1,23 @@
 // Runs a cluster on a simulated network, a tick at a time, until every line has been dealt with and
-// the readers have caught up. All of its choices come from the seed.
+// the readers have caught up. It kills writers and the counter along the way. All of its
+// choices come from the seed.
 import random { Rng }
 import ./cluster { Cluster, Event }
 import ./log { Layout, Line, NodeId, Position, Value }
+import ./messages { Address }
 import ./reader { Reader }
 import ./settings { Percent, Settings }
 import ./workload { Source }
 import ./writer { Loss, Receipt }
 
-pub type Incident = lost(writer: Size, Position, Loss)
+const max_downtime_ticks = 4
+
+pub type Incident =
+  | writer_killed(writer: Size, Position, rank: Size)  // `rank` nodes had confirmed its entry
+  | counter_killed
+  | counter_resumed(at: Position)
+  | repeated(Position)
+  | lost(writer: Size, Position, Loss)
 
 // A reader gave a node a value that it lacked.
 pub data Repair { tick: Size, reader: Size, node: NodeId, position: Position, value: Value }
@@ -31,11 +40,21 @@ pub data Run {
   readers: List<Reader>,
 }
 
+// A live writer. If its line is doomed, it dies when it gets to the node of that rank.
+data Worker { id: Size, dies_at_rank: Size? = none }
+
 type Simulator {
   settings: Settings,
   rng: Rng,
   cluster: Cluster,
-  writers: List<Size>,
+  workers: List<Worker>,
+  dead_writers: Set<Size> = Set(),
+  lines_to_doom: Size,
+  // For each kill of the counter that's to come, how many lines are submitted first. Latest first.
+  counter_kills: List<Int>,
+  counter_downtime: Size = 0,
+  // No position from here on has been handed out in any epoch.
+  first_fresh: Position = 0,
   history: History = History {},
 }
 
@@ -47,18 +66,25 @@ pub fn run(settings: Settings) -> Run {
 
 fn Simulator.new(settings: Settings) -> Simulator {
   var cluster = Cluster.new(Layout { chains: settings.chains, length: settings.chain_length })
-  var writers = List<Size>()
-  for _ in 0..settings.writers { writers.push(cluster.add_writer()) }
+  var workers = List<Worker>()
+  for _ in 0..settings.writers { workers.push(Worker { id: cluster.add_writer() }) }
   for _ in 0..settings.readers { _ = cluster.add_reader(settings.patience) }
   for source in Source.all { _ = cluster.add_reader(settings.patience, source.name) }
-  Simulator { settings, rng: random.new(settings.seed), cluster, writers }
+
+  var rng = random.new(settings.seed)
+  var counter_kills = List<Int>()
+  for _ in 0..settings.counter_kills { counter_kills.push(rng.between(0, settings.lines)) }
+  counter_kills.sort_by_int(lines => -lines)
+  Simulator { settings, rng, cluster, workers, lines_to_doom: settings.writer_kills, counter_kills }
 }
 
 fn Simulator.lines_left(self) -> Int { @settings.lines - @history.submitted.size }
 
 fn Simulator.is_finished(self) -> Bool {
   @lines_left() == 0
-    and @writers.all(id => @cluster.writers[id].stage is :idle)
+    and @counter_kills.is_empty()
+    and @cluster.counter.is_serving()
+    and @workers.all(worker => @cluster.writers[worker.id].stage is :idle)
     and @cluster.readers.all(reader => @has_caught_up(reader))
 }
 
@@ -70,8 +96,8 @@ fn Simulator.has_caught_up(self, reader: Reader) -> Bool {
 
 fn Simulator.tick(edit self) {
   @history.ticks += 1
-  @cluster.tick_counter()
-  for slot in 0..@writers.size { @tick_writer(slot) }
+  @tick_counter()
+  for slot in 0..@workers.size { @tick_worker(slot) }
   for id in 0..@cluster.readers.size { @cluster.tick_reader(id) }
 
   // Going backward, each packet gets one turn, and those that are sent meanwhile get none.
@@ -80,10 +106,62 @@ fn Simulator.tick(edit self) {
   }
 }
 
-fn Simulator.tick_writer(edit self, slot: Size) {
-  id = @writers[slot]
-  if @cluster.writers[id].stage is :idle and @lines_left() > 0 { @submit_line(id) }
-  @cluster.tick_writer(id)
+fn Simulator.tick_counter(edit self) {
+  if @counter_downtime > 0 {
+    @counter_downtime -= 1
+    return
+  }
+
+  @cluster.tick_counter()
+
+  // The coin spreads kills out, so that one may come at any point of a recovery from another.
+  if @counter_kills.last() is some(lines) and lines <= @history.submitted.size and @happens(50) {
+    _ = @counter_kills.pop()
+    @cluster.restart_counter()
+    @counter_downtime = @rng.between(1, max_downtime_ticks)
+    @note(:counter_killed)
+  }
+}
+
+fn Simulator.tick_worker(edit self, slot: Size) {
+  id = @workers[slot].id
+  if @cluster.writers[id].stage is :idle and @lines_left() > 0 {
+    @workers[slot].dies_at_rank = @draw_doom()
+    @submit_line(id)
+  }
+
+  if @cluster.writers[id].stage is :writing(_, write)
+      and @workers[slot].dies_at_rank == write.rank {
+    @note(:writer_killed(id, write.position, write.rank))
+    @kill_writer(slot)
+  } else {
+    @cluster.tick_writer(id)
+  }
+}
+
+// Dooms exactly as many lines as were asked for, and any line as likely as another.
+fn Simulator.draw_doom(edit self) -> Size? {
+  if @rng.below(@lines_left()) >= @lines_to_doom { return none }
+  @lines_to_doom -= 1
+
+  // Half die at the head, so that holes are as common on a long chain as on a short one.
+  if @happens(50) { 0 } else { @rng.below(@settings.chain_length) }
+}
+
+// Its last request may already have left. A new writer takes its place, but not its line.
+fn Simulator.kill_writer(edit self, slot: Size) {
+  id = @workers[slot].id
+  if @happens(30) { @cluster.tick_writer(id) }
+  @dead_writers.add(id)
+  @workers[slot] = Worker { id: @cluster.add_writer() }
+}
+
+fn Simulator.is_dead(self, address: Address) -> Bool {
+  match address {
+    :counter => @counter_downtime > 0
+    :writer(id) => @dead_writers.has(id)
+    :node(_) | :reader(_) => false
+  }
 }
 
 fn Simulator.submit_line(edit self, writer: Size) {
@@ -95,7 +173,7 @@ fn Simulator.submit_line(edit self, writer: Size) {
 
 // Ends a packet's journey, one way or another.
 fn Simulator.carry(edit self, index: Size) {
-  if @happens(@settings.loss) {
+  if @is_dead(@cluster.in_flight[index].to) or @happens(@settings.loss) {
     @history.traffic.lost += 1
     @cluster.lose(index)
     return
@@ -114,10 +192,15 @@ fn Simulator.happens(edit self, chance: Percent) -> Bool { @rng.below(100) < cha
 
 fn Simulator.record(edit self, event: Event) {
   match event {
+    :granted(ticket) => {
+      if ticket.position < @first_fresh { @note(:repeated(ticket.position)) }
+      @first_fresh = max(@first_fresh, ticket.position + 1)
+    }
+    :resumed(position) => @note(:counter_resumed(position))
     :stored(:reader(reader), node, position, value) =>
       @history.repairs.push(Repair { tick: @history.ticks, reader, node, position, value })
     :tried(writer, :lost(position, loss)) => @note(:lost(writer, position, loss))
-    else => {}
+    :stored(_, _, _, _) | :tried(_, :won(_)) => {}
   }
 }
 
