@@ -40,6 +40,21 @@ pub data Run {
   readers: List<Reader>,
 }
 
+// What the position's tail holds.
+pub fn Run.value_at(self, position: Position) -> read Value? {
+  try (try @copies.get(position)).last()
+}
+
+// The log without its junk.
+pub fn Run.lines(self) -> List<(Position, Line)> {
+  var lines = List<(Position, Line)>()
+  for position in 0..@copies.size {
+    if @value_at(position) is some(:entry(entry)) { lines.push((position, entry.line)) }
+  }
+
+  lines
+}
+
 // A live writer. If its line is doomed, it dies when it gets to the node of that rank.
 data Worker { id: Size, dies_at_rank: Size? = none }
 

@@ -1,0 +1,88 @@
+// Checks a finished run against the rules, using only its record and none of the machines' logic.
+import ./log { Line, Position, Value }
+import ./simulator { Run }
+
+pub type Violation =
+  | unsettled(Position)
+  | misread(reader: Size, Position)
+  | false_receipt(Position)
+  | invented(Position)
+  | out_of_turn(Position)
+  | wrong_lines(reader: Size)
+  | unfinished(writer: Size)
+
+pub fn Violation.message(self) -> Text {
+  match self {
+    :unsettled(position) => "the nodes don't all hold the same thing at position {position}"
+    :misread(reader, position) => "reader {reader} read what isn't at position {position}"
+    :false_receipt(position) => "a writer thinks that it won position {position}, but it didn't"
+    :invented(position) => "nobody wrote the line at position {position}"
+    :out_of_turn(position) => "the line at position {position} is a repeat, or is out of order"
+    :wrong_lines(reader) => "reader {reader} didn't find exactly the lines that it was after"
+    :unfinished(writer) => "writer {writer} is alive, and has a line that isn't in the log"
+  }
+}
+
+pub fn violations(run: Run) -> List<Violation> {
+  var found = List<Violation>()
+  for position, copies in run.copies {
+    if copies.any(held => held is none or held != copies[0]) { found.push(:unsettled(position)) }
+  }
+
+  found + check_readers(run) + check_receipts(run) + check_lines(run)
+}
+
+fn check_readers(run: Run) -> List<Violation> {
+  var found = List<Violation>()
+  lines = run.lines()
+  for reader in run.readers {
+    for sighting in reader.seen {
+      if run.value_at(sighting.position) != sighting.value {
+        found.push(:misread(reader.id, sighting.position))
+      }
+    }
+
+    wanted = lines.filter(((_, line)) => reader.service is none or reader.service == line.service)
+    if reader.lines() != wanted { found.push(:wrong_lines(reader.id)) }
+  }
+
+  found
+}
+
+fn check_receipts(run: Run) -> List<Violation> {
+  var found = List<Violation>()
+  var confirmed = Set<(Size, Size)>()
+  for receipt in run.receipts {
+    confirmed.add((receipt.line.writer, receipt.line.number))
+    if not (run.value_at(receipt.position) is some(:entry(entry)) and entry.line == receipt.line) {
+      found.push(:false_receipt(receipt.position))
+    }
+  }
+
+  var killed = Set<Size>()
+  for (_, incident) in run.history.incidents {
+    if incident is :writer_killed(writer, _, _) { killed.add(writer) }
+  }
+
+  for line in run.history.submitted {
+    if not confirmed.has((line.writer, line.number)) and not killed.has(line.writer) {
+      found.push(:unfinished(line.writer))
+    }
+  }
+
+  found
+}
+
+// Each writer's lines have to be ones that it was given, and to count up from 0.
+fn check_lines(run: Run) -> List<Violation> {
+  var found = List<Violation>()
+  submitted = Set.of(run.history.submitted)
+  var next_numbers = Map<Size, Int>()
+  for (position, line) in run.lines() {
+    if not submitted.has(line) { found.push(:invented(position)) }
+    edit next = next_numbers.get_or_insert(line.writer, 0)
+    if line.number == next { next += 1 } else { found.push(:out_of_turn(position)) }
+  }
+
+  found
+}
