@@ -1,6 +1,5 @@
 import ./log { Entry, Line }
 import ./samples { entry }
-import ./writer { Receipt }
 
 const layout = Layout { chains: 2, length: 3 }
 

@@ -2,7 +2,7 @@
 
 pub type Position = Size
 pub type Service = Text
-pub type Count = Size where it >= 1
+pub type Count = Int where it >= 1
 
 // How many times the counter has restarted.
 pub type Epoch = Size

@@ -1,8 +1,12 @@
+import cli
 import ./log { Count }
+import ./workload { Source }
 
 // At 100, no run would ever end.
 pub type Percent = Int where 0 <= it <= 99
 
+// Simulates a shared log while its writers and its counter are killed, and prints the log and every
+// repair.
 pub data Settings {
   seed: Int = 1,            // the same seed and options give the same run
   lines: Size = 24,         // how many lines to append
@@ -16,4 +20,7 @@ pub data Settings {
   delay: Count = 2,         // ticks that a packet takes, on average
   loss: Percent = 3,        // the percentage of packets that are lost
   repeats: Percent = 2,     // the percentage of packets that arrive again later
+  service: Source? = none,  // print only this service's lines, as its backward links find them
 } where writer_kills <= lines, "--writer-kills can't be more than --lines"
+
+pub Settings is cli.Cli { service as "--service" }

@@ -1,0 +1,114 @@
+// Turns a run's record into text.
+import unicode { Align }
+import ./log { Position, Service }
+import ./simulator { Incident, Repair, Run }
+import ./writer { Loss }
+
+pub fn whole_run(run: Run) -> Text {
+  [incidents(run), positions(run), repairs(run), services(run), summary(run)].join("\n")
+}
+
+// The lines that this service's reader found.
+pub fn one_service(run: Run, service: Service) -> Text {
+  reader = run.readers.first_where(each => each.service == service)
+    else panic("every service has a reader")
+  rows: List<List<Text>> = reader.lines().map(((position, line)) => ["{position}", line.text])
+  unicode.format_table(rows, [Align.right])
+}
+
+// A titled table, whose first `number_columns` columns are aligned right.
+fn section(title: Str, header: List<Text>, number_columns: Size, rows: List<List<Text>>) -> Text {
+  if rows.is_empty() { return "{title}: none\n" }
+  "{title}\n{unicode.format_table([header] + rows, List.filled(number_columns, Align.right))}"
+}
+
+fn incidents(run: Run) -> Text {
+  rows: List<List<Text>> =
+    run.history.incidents.map(((tick, incident)) => { ["{tick}", describe(incident)] })
+  section("Incidents", ["tick", "what"], 1, rows)
+}
+
+fn describe(incident: Incident) -> Text {
+  match incident {
+    :writer_killed(writer, position, rank) => {
+      nodes = rank.with_noun("node", "nodes")
+      "writer {writer} is killed, with position {position} confirmed by {nodes}"
+    }
+    :counter_killed => "the counter is killed"
+    :counter_resumed(position) => "the counter has sealed the heads, and resumes at {position}"
+    :repeated(position) => "the counter hands out position {position} again"
+    :lost(writer, position, loss) => "writer {writer} loses position {position} to {winner(loss)}"
+  }
+}
+
+fn winner(loss: Loss) -> Text {
+  match loss {
+    :to_junk => "junk"
+    :to_writer(writer) => "writer {writer}"
+    :to_seal => "the seal"
+  }
+}
+
+fn positions(run: Run) -> Text {
+  rows = List.filled_by(run.copies.size, position => position_row(run, position))
+  section("Log", ["position", "link", "writer", "service", "line"], 3, rows)
+}
+
+fn position_row(run: Run, position: Position) -> List<Text> {
+  match run.value_at(position) {
+    some(:entry(entry)) => [
+      "{position}",
+      if entry.link is some(link) { "{link}" } else { "-" },
+      "{entry.line.writer}",
+      entry.line.service,
+      entry.line.text,
+    ]
+    some(:junk) => ["{position}", "", "", "(junk)"]
+    none => ["{position}", "", "", "(unwritten)"]
+  }
+}
+
+// One row for all that a reader wrote at a position, with the tick of its first write.
+fn repairs(run: Run) -> Text {
+  var rows = List<List<Text>>()
+  for _, steps in run.history.repairs.group_by(repair => (repair.position, repair.reader)) {
+    first = steps[0]
+    nodes = steps.map(step => "{step.node.chain}.{step.node.rank}").join(" ")
+    rows.push(["{first.tick}", "{first.position}", "{first.reader}", what_was_done(first), nodes])
+  }
+
+  section("Repairs", ["tick", "position", "reader", "what", "nodes written"], 3, rows)
+}
+
+fn what_was_done(repair: Repair) -> Text {
+  match repair.value {
+    :entry(entry) => "completed writer {entry.line.writer}'s entry"
+    :junk => if repair.node.rank == 0 { "filled with junk" } else { "completed the junk" }
+  }
+}
+
+fn services(run: Run) -> Text {
+  var rows = List<List<Text>>()
+  for reader in run.readers {
+    if reader.service is some(service) {
+      rows.push(["{reader.id}", "{reader.lines().size}", "{reader.seen.size}", service])
+    }
+  }
+
+  section("Services, by their links", ["reader", "lines", "positions read", "service"], 3, rows)
+}
+
+fn summary(run: Run) -> Text {
+  logged = run.lines().size
+  confirmed = run.receipts.size
+  missing = run.history.submitted.size - logged
+  traffic = run.history.traffic
+  """
+    Positions: {logged} with lines, {run.copies.size - logged} junk.
+    Confirmed lines: {confirmed}.
+    Lines cut short by a kill: {logged - confirmed} in the log, {missing} lost.
+    Packets: {traffic.delivered} delivered, {traffic.lost} lost, {traffic.repeated} repeated.
+    Ticks: {run.history.ticks}.
+
+    """
+}
