@@ -1,5 +1,6 @@
 // All the machines, and the packets between them. Its methods are the steps that can happen, and
 // the caller chooses their order. A dead machine is one that takes no more steps.
+import ./agreement { chains_agree, keeps_all, packet_agrees, reader_agrees, writer_agrees }
 import ./counter { Counter }
 import ./log { Layout, NodeId, Position, Service, Ticket, Value }
 import ./messages { Address, Message, Packet }
@@ -15,6 +16,13 @@ pub type Cluster {
   pub readonly readers: List<Reader> = [],
   pub readonly in_flight: List<Packet> = [],
 }
+  claim every id, writer in @writers { writer.id == id }
+  // Nothing that's stored ever changes, and all that anyone has said or heard of it is true.
+  claim every method { @layout == old @layout and keeps_all(old @nodes, @nodes) }
+  claim chains_agree(@layout, @nodes)
+  claim every packet in @in_flight { packet_agrees(@layout, @nodes, packet) }
+  claim every writer in @writers { writer_agrees(@layout, @nodes, writer) }
+  claim every reader in @readers { reader_agrees(@layout, @nodes, reader) }
 
 // What a delivery did, for the record. No machine sees these.
 pub type Event =
@@ -26,7 +34,13 @@ pub type Event =
 pub fn Cluster.new(layout: Layout) -> Cluster {
   var nodes = Map<NodeId, Node>()
   for chain in 0..layout.chains {
-    for rank in 0..layout.length { nodes[NodeId { chain, rank }] = Node.new() }
+    invariant every _, node in nodes { node.slots.is_empty() }
+
+    for rank in 0..layout.length {
+      invariant every _, node in nodes { node.slots.is_empty() }
+
+      nodes[NodeId { chain, rank }] = Node.new()
+    }
   }
 
   Cluster { layout, nodes }
@@ -99,8 +113,13 @@ fn Cluster.deliver_to_counter(edit self, packet: Packet) -> Event? {
 }
 
 fn Cluster.deliver_to_node(edit self, id: NodeId, packet: Packet) -> Event? {
+  proved require packet_agrees(@layout, @nodes, packet) and packet.to == :node(id)
+
   had = @nodes[id].slots.size
-  reply = try @nodes[id].answer(packet.message)
+  spec before = @nodes
+  answer = @nodes[id].answer(packet.message)
+  proof agreement.agreement_lasts(@layout, before, @nodes)
+  reply = try answer
   @in_flight.push(packet.reply(reply))
   if reply is :holds(position, value) and @nodes[id].slots.size > had {
     return :stored(packet.from, id, position, value)
@@ -110,5 +129,7 @@ fn Cluster.deliver_to_node(edit self, id: NodeId, packet: Packet) -> Event? {
 }
 
 fn Cluster.deliver_to_writer(edit self, id: Size, packet: Packet) -> Event? {
+  proved require packet_agrees(@layout, @nodes, packet)
+
   :tried(id, try @writers[id].receive(@layout, packet))
 }

@@ -21,6 +21,13 @@ pub type Writer {
   asks: Size = 0,
   timer: ResendTimer = ResendTimer.new(),
 }
+  // Its lines carry its id, and are numbered from 0.
+  claim every number, receipt in @receipts { is_numbered(receipt.line, @id, number) }
+  claim if @stage is :asking(line) | :writing(line, _) { is_numbered(line, @id, @receipts.size) }
+
+spec fn is_numbered(line: Line, writer: Int, number: Int) -> Bool {
+  line.writer == writer and line.number == number
+}
 
 pub fn Writer.new(id: Size) -> Writer { Writer { id } }
 
@@ -63,6 +70,8 @@ fn Writer.go_on_writing(
   write: ChainWrite,
   packet: Packet,
 ) -> Outcome? {
+  proved require is_numbered(line, @id, @receipts.size)
+
   if is_refusal(packet, write) { return @lose(line, write.position, :to_seal) }
   next = try write.after(layout, packet)
   if next.value != write.value { return @lose(line, write.position, loss_to(next.value)) }
@@ -72,8 +81,8 @@ fn Writer.go_on_writing(
   }
 
   receipt = Receipt { position: write.position, line }
-  @receipts.push(receipt)
   @enter(:idle)
+  @receipts.push(receipt)
   :won(receipt)
 }
 
@@ -93,6 +102,8 @@ fn loss_to(winner: Value) -> Loss {
 }
 
 fn Writer.lose(edit self, line: Line, position: Position, loss: Loss) -> Outcome {
+  proved require is_numbered(line, @id, @receipts.size)
+
   @ask_for(line)
   :lost(position, loss)
 }
@@ -100,11 +111,17 @@ fn Writer.lose(edit self, line: Line, position: Position, loss: Loss) -> Outcome
 fn Writer.ask(self, line: Line) -> Ask { Ask { number: @asks, service: line.service } }
 
 fn Writer.ask_for(edit self, line: Line) {
+  proved require is_numbered(line, @id, @receipts.size)
+
   @asks += 1
   @enter(:asking(line))
 }
 
 fn Writer.enter(edit self, take stage: Stage) {
+  proved require if stage is :asking(line) | :writing(line, _) {
+    is_numbered(line, @id, @receipts.size)
+  }
+
   @stage = stage
   @timer = ResendTimer.new()
 }

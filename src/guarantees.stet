@@ -1,0 +1,67 @@
+// The rules of NOTES.md, as they follow from a Cluster's claims. So they hold after any steps in
+// any order: whatever is lost, repeated or late, whoever dies, and however often the counter
+// restarts.
+import ./agreement { held, keeps_all }
+import ./cluster { Cluster }
+import ./log { NodeId, Position }
+
+// A Cluster claims this of each step, and by `steps_add_up` it's true of any run of steps.
+pub spec fn leads_to(earlier: Cluster, later: Cluster) -> Bool {
+  later.layout == earlier.layout and keeps_all(earlier.nodes, later.nodes)
+}
+
+pub proof fn steps_add_up(first: Cluster, second: Cluster, third: Cluster) {
+  claim leads_to(first, first)
+  claim if leads_to(first, second) and leads_to(second, third) { leads_to(first, third) }
+}
+
+// Rule 1. Whoever reads a position, then or later, reads the same thing.
+pub proof fn reads_never_change(earlier: Cluster, later: Cluster, one: Size, other: Size) {
+  require leads_to(earlier, later), one < earlier.readers.size, other < later.readers.size
+
+  claim every first in earlier.readers[one].seen {
+    every second in later.readers[other].seen {
+      if first.position == second.position { first.value == second.value }
+    }
+  }
+}
+
+// Rule 2. No node holds anything but what the head of the position's chain holds.
+pub proof fn copies_come_from_the_head(cluster: Cluster, id: NodeId, position: Position) {
+  claim if held(cluster.nodes, id, position) is some(value) {
+    held(cluster.nodes, cluster.layout.head(position), position) == value
+  }
+}
+
+// Rule 2. By the time that a position has been read, its whole chain holds what was read.
+pub proof fn reading_completes(cluster: Cluster, reader: Size, rank: Size) {
+  require reader < cluster.readers.size, rank < cluster.layout.length
+
+  claim every seen in cluster.readers[reader].seen {
+    held(cluster.nodes, cluster.layout.node(seen.position, rank), seen.position) == seen.value
+  }
+}
+
+// Rule 3. No two writers are ever told that they won the same position.
+pub proof fn one_winner(earlier: Cluster, later: Cluster, one: Size, other: Size) {
+  require leads_to(earlier, later), one < earlier.writers.size, other < later.writers.size
+
+  claim every first in earlier.writers[one].receipts {
+    every second in later.writers[other].receipts {
+      if first.position == second.position { one == other and first.line == second.line }
+    }
+  }
+}
+
+// Rule 3. Whoever reads a position that a writer has won finds that writer's line.
+pub proof fn receipts_are_true(cluster: Cluster, writer: Size, reader: Size) {
+  require writer < cluster.writers.size, reader < cluster.readers.size
+
+  claim every receipt in cluster.writers[writer].receipts {
+    every seen in cluster.readers[reader].seen {
+      if seen.position == receipt.position {
+        seen.value is :entry(entry) and entry.line == receipt.line
+      }
+    }
+  }
+}
