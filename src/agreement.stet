@@ -86,7 +86,10 @@ pub spec fn writer_agrees(layout: Layout, nodes: Nodes, writer: Writer) -> Bool 
 pub spec fn reader_agrees(layout: Layout, nodes: Nodes, reader: Reader) -> Bool {
   (every seen in reader.seen {
     reaches(layout, nodes, seen.position, seen.value, layout.length)
-  }) and if reader.stage is :reading(:repairing(write), _) { write_agrees(layout, nodes, write) }
+  })
+    and if reader.stage is :reading(:repairing(write), _) {
+      write_agrees(layout, nodes, write) and (write.rank > 0 or write.value is :junk)
+    }
 }
 
 // Whatever agreed with the nodes still does once they've stored more.

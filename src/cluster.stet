@@ -4,6 +4,7 @@ import ./agreement { chains_agree, keeps_all, packet_agrees, reader_agrees, writ
 import ./counter { Counter }
 import ./log { Layout, NodeId, Position, Service, Ticket, Value }
 import ./messages { Address, Message, Packet }
+import ./once { heads_hold_latest_tries, packet_adds_no_twin }
 import ./reader { Reader }
 import ./storage { Node }
 import ./writer { Outcome, Writer }
@@ -23,6 +24,9 @@ pub type Cluster {
   claim every packet in @in_flight { packet_agrees(@layout, @nodes, packet) }
   claim every writer in @writers { writer_agrees(@layout, @nodes, writer) }
   claim every reader in @readers { reader_agrees(@layout, @nodes, reader) }
+  // A line can only end up where its writer last tried to put it.
+  claim heads_hold_latest_tries(@layout, @nodes, @writers)
+  claim every packet in @in_flight { packet_adds_no_twin(@layout, @nodes, @writers, packet) }
 
 // What a delivery did, for the record. No machine sees these.
 pub type Event =
@@ -114,11 +118,13 @@ fn Cluster.deliver_to_counter(edit self, packet: Packet) -> Event? {
 
 fn Cluster.deliver_to_node(edit self, id: NodeId, packet: Packet) -> Event? {
   proved require packet_agrees(@layout, @nodes, packet) and packet.to == :node(id)
+  proved require packet_adds_no_twin(@layout, @nodes, @writers, packet)
 
   had = @nodes[id].slots.size
   spec before = @nodes
   answer = @nodes[id].answer(packet.message)
   proof agreement.agreement_lasts(@layout, before, @nodes)
+  prove once.keeps_seals(before, @nodes)
   reply = try answer
   @in_flight.push(packet.reply(reply))
   if reply is :holds(position, value) and @nodes[id].slots.size > had {
@@ -130,6 +136,7 @@ fn Cluster.deliver_to_node(edit self, id: NodeId, packet: Packet) -> Event? {
 
 fn Cluster.deliver_to_writer(edit self, id: Size, packet: Packet) -> Event? {
   proved require packet_agrees(@layout, @nodes, packet)
+  proved require packet_adds_no_twin(@layout, @nodes, @writers, packet)
 
   :tried(id, try @writers[id].receive(@layout, packet))
 }

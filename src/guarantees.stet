@@ -65,3 +65,13 @@ pub proof fn receipts_are_true(cluster: Cluster, writer: Size, reader: Size) {
     }
   }
 }
+
+// Rule 4. No line is stored at two positions.
+pub proof fn no_line_twice(cluster: Cluster, one: Position, other: Position) {
+  claim if held(cluster.nodes, cluster.layout.head(one), one) is some(:entry(first))
+      and held(cluster.nodes, cluster.layout.head(other), other) is some(:entry(second))
+      and first.line.writer == second.line.writer
+      and first.line.number == second.line.number {
+    one == other
+  }
+}

@@ -72,7 +72,7 @@ fn Writer.go_on_writing(
 ) -> Outcome? {
   proved require is_numbered(line, @id, @receipts.size)
 
-  if is_refusal(packet, write) { return @lose(line, write.position, :to_seal) }
+  if is_refusal(layout, packet, write) { return @lose(line, write.position, :to_seal) }
   next = try write.after(layout, packet)
   if next.value != write.value { return @lose(line, write.position, loss_to(next.value)) }
   if not next.is_done(layout) {
@@ -87,9 +87,10 @@ fn Writer.go_on_writing(
 }
 
 // The epoch matters, since a restarted counter may give a writer the position that it was refused.
-fn is_refusal(packet: Packet, write: ChainWrite) -> Bool {
+fn is_refusal(layout: Layout, packet: Packet, write: ChainWrite) -> Bool {
   packet.message is :refused(position, epoch)
     and position == write.position
+    and packet.from == :node(layout.head(position))
     and write.value is :entry(entry)
     and entry.epoch == epoch
 }
