@@ -2,6 +2,10 @@
 // the caller chooses their order. A dead machine is one that takes no more steps.
 import ./agreement { chains_agree, keeps_all, packet_agrees, reader_agrees, writer_agrees }
 import ./counter { Counter }
+import ./links {
+  Grant, heads_hold_grants, is_remembered, links_skip_nothing, packet_keeps_links, seals_are_real,
+  writer_has_grant,
+}
 import ./log { Layout, NodeId, Position, Service, Ticket, Value }
 import ./messages { Address, Message, Packet }
 import ./once { heads_hold_latest_tries, packet_adds_no_twin }
@@ -16,6 +20,7 @@ pub type Cluster {
   pub readonly writers: List<Writer> = [],
   pub readonly readers: List<Reader> = [],
   pub readonly in_flight: List<Packet> = [],
+  pub readonly grants: ProofOnly<List<Grant>> = proof_only([]),
 }
   claim every id, writer in @writers { writer.id == id }
   // Nothing that's stored ever changes, and all that anyone has said or heard of it is true.
@@ -27,6 +32,13 @@ pub type Cluster {
   // A line can only end up where its writer last tried to put it.
   claim heads_hold_latest_tries(@layout, @nodes, @writers)
   claim every packet in @in_flight { packet_adds_no_twin(@layout, @nodes, @writers, packet) }
+  // Every entry was made from a ticket, and no ticket's link skips another that could be used.
+  claim links_skip_nothing(@layout, @nodes, @grants)
+  claim heads_hold_grants(@layout, @nodes, @grants)
+  claim seals_are_real(@layout, @nodes, @counter)
+  claim every grant in @grants { is_remembered(@counter, grant) }
+  claim every writer in @writers { writer_has_grant(@grants, writer) }
+  claim every packet in @in_flight { packet_keeps_links(@nodes, @grants, packet) }
 
 // What a delivery did, for the record. No machine sees these.
 pub type Event =
@@ -109,16 +121,23 @@ pub fn Cluster.deliver(edit self, index: Size) -> Event? {
 }
 
 fn Cluster.deliver_to_counter(edit self, packet: Packet) -> Event? {
+  proved require packet_keeps_links(@nodes, @grants, packet)
+
   was_serving = @counter.is_serving()
   reply = @counter.answer(packet)
   if reply is some(message) { @in_flight.push(packet.reply(message)) }
-  if reply is some(:ticket(_, ticket)) { return :granted(ticket) }
+  if reply is some(:ticket(ask, ticket)) {
+    @grants = proof_only(@grants + [Grant { service: ask.service, ticket }])
+    return :granted(ticket)
+  }
+
   if @counter.is_serving() and not was_serving { :resumed(@counter.first) } else { none }
 }
 
 fn Cluster.deliver_to_node(edit self, id: NodeId, packet: Packet) -> Event? {
   proved require packet_agrees(@layout, @nodes, packet) and packet.to == :node(id)
   proved require packet_adds_no_twin(@layout, @nodes, @writers, packet)
+  proved require packet_keeps_links(@nodes, @grants, packet)
 
   had = @nodes[id].slots.size
   spec before = @nodes
@@ -137,6 +156,7 @@ fn Cluster.deliver_to_node(edit self, id: NodeId, packet: Packet) -> Event? {
 fn Cluster.deliver_to_writer(edit self, id: Size, packet: Packet) -> Event? {
   proved require packet_agrees(@layout, @nodes, packet)
   proved require packet_adds_no_twin(@layout, @nodes, @writers, packet)
+  proved require packet_keeps_links(@nodes, @grants, packet)
 
   :tried(id, try @writers[id].receive(@layout, packet))
 }

@@ -14,6 +14,9 @@ pub type Counter {
   pub readonly latest: Map<Service, Position> = Map(),
   timer: ResendTimer = ResendTimer.new(),
 }
+  claim @first <= @next
+  claim every _, position in @latest { @first <= position < @next }
+  claim @unsealed.is_empty() or @latest.is_empty()
 
 // The counter of an empty log, which has nothing to seal.
 pub fn Counter.new() -> Counter { Counter {} }
@@ -21,7 +24,12 @@ pub fn Counter.new() -> Counter { Counter {} }
 // It will go on from the last position that's stored, so it may repeat some that it handed out.
 pub fn Counter.restart(edit self, layout: Layout) {
   var unsealed = Set<Size>()
-  for chain in 0..layout.chains { unsealed.add(chain) }
+  for chain in 0..layout.chains {
+    invariant every earlier in 0..chain { unsealed.has(earlier) }
+
+    unsealed.add(chain)
+  }
+
   self = Counter { epoch: @epoch + 1, unsealed }
 }
 
@@ -55,6 +63,8 @@ pub fn Counter.answer(edit self, packet: Packet) -> Message? {
 }
 
 fn Counter.hand_out(edit self, service: Service) -> Ticket {
+  proved require @is_serving()
+
   ticket = Ticket { position: @next, epoch: @epoch, link: @last_position(service) }
   @latest[service] = @next
   @next += 1

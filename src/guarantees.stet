@@ -75,3 +75,14 @@ pub proof fn no_line_twice(cluster: Cluster, one: Position, other: Position) {
     one == other
   }
 }
+
+// Rule 5. No entry's link skips an earlier line of its service, however late that line arrives.
+pub proof fn links_skip_no_line(cluster: Cluster, earlier: Position, later: Position) {
+  require earlier < later
+
+  claim if held(cluster.nodes, cluster.layout.head(earlier), earlier) is some(:entry(first))
+      and held(cluster.nodes, cluster.layout.head(later), later) is some(:entry(second))
+      and first.line.service == second.line.service {
+    second.link is some(target) and earlier <= target
+  }
+}
