@@ -3,7 +3,7 @@
 // restarts.
 import ./agreement { held, keeps_all }
 import ./cluster { Cluster }
-import ./log { NodeId, Position }
+import ./log { Line, NodeId, Position, Service }
 
 // A Cluster claims this of each step, and by `steps_add_up` it's true of any run of steps.
 pub spec fn leads_to(earlier: Cluster, later: Cluster) -> Bool {
@@ -85,4 +85,26 @@ pub proof fn links_skip_no_line(cluster: Cluster, earlier: Position, later: Posi
       and first.line.service == second.line.service {
     second.link is some(target) and earlier <= target
   }
+}
+
+// Rule 5. The counter never tells a reader to stop short of a line that it's after.
+pub proof fn counter_hides_no_line(cluster: Cluster, service: Service?, position: Position) {
+  require cluster.counter.is_serving()
+
+  claim if held(cluster.nodes, cluster.layout.head(position), position) is some(:entry(entry))
+      and (service is none or service == entry.line.service) {
+    cluster.counter.last_position(service) is some(last) and position <= last
+  }
+}
+
+// Rule 5. As far as a reader has got, it has found its service's lines and no others. That includes
+// a line that's only at the head. A reader with no service has found every line.
+pub proof fn readers_find_their_lines(cluster: Cluster, id: Size, position: Position, line: Line) {
+  require id < cluster.readers.size, position < cluster.readers[id].covered
+
+  spec reader = cluster.readers[id]
+  claim reader.lines().has((position, line))
+    == (held(cluster.nodes, cluster.layout.head(position), position) is some(:entry(entry))
+      and entry.line == line
+      and (reader.service is none or reader.service == line.service))
 }

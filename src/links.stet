@@ -3,7 +3,7 @@
 // serves again, each older ticket has either been used, before its first position, or is void.
 import ./agreement { Nodes }
 import ./counter { Counter }
-import ./log { Epoch, Layout, Link, NodeId, Position, Service, Ticket, Value }
+import ./log { Epoch, Layout, NodeId, Position, Service, Ticket, Value, is_at_or_before }
 import ./messages { Packet }
 import ./once { is_closed }
 import ./writer { Writer }
@@ -15,10 +15,6 @@ pub data Grant { service: Service, ticket: Ticket }
 pub spec fn is_live(layout: Layout, nodes: Nodes, grant: Grant) -> Bool {
   position = grant.ticket.position
   not is_closed(nodes, layout.head(position), position, grant.ticket.epoch)
-}
-
-pub spec fn is_at_or_before(position: Position, link: Link) -> Bool {
-  link is some(target) and position <= target
 }
 
 pub spec fn links_skip_nothing(layout: Layout, nodes: Nodes, grants: [Grant]) -> Bool {

@@ -14,6 +14,10 @@ pub data Line { writer: Size, number: Size, service: Service, text: Text }
 // The position itself may have become junk, or hold another service's line.
 pub type Link = Position?
 
+pub spec fn is_at_or_before(position: Position, link: Link) -> Bool {
+  link is some(target) and position <= target
+}
+
 // The counter's permission to try for a position.
 pub data Ticket { position: Position, epoch: Epoch, link: Link }
 

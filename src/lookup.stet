@@ -12,6 +12,13 @@ pub type Lookup =
 
 pub type Progress = more(Lookup) | found(Position, Value)
 
+pub fn Lookup.position(self) -> Position {
+  match self {
+    :looking(position, _) => position
+    :repairing(write) => write.position
+  }
+}
+
 pub fn Lookup.request(self, layout: Layout, from: Address) -> Packet {
   match self {
     :looking(position, _) => Packet {

@@ -1,7 +1,7 @@
 // A reader keeps up with the log in rounds. It asks the counter how far the log goes, and then
 // reads each position that's new, repairing any that its writer seems to have abandoned.
 // A reader of the whole log goes forward. A reader of one service goes backward, along its links.
-import ./log { Layout, Line, Link, Position, Service, Value, position_before }
+import ./log { Layout, Line, Link, Position, Service, Value, is_at_or_before, position_before }
 import ./lookup { Lookup }
 import ./messages { Packet }
 import ./timer { ResendTimer }
@@ -22,17 +22,60 @@ pub type Reader {
   patience: Size,
   timer: ResendTimer = ResendTimer.new(),
 }
+  // It leaves out no position, unless a link has told it to.
+  claim every position in 0..@covered { accounts_for(@seen, @service, position) }
+  claim if @stage is :reading(lookup, last) {
+    is_on_course(@seen, @service, lookup.position(), last)
+  }
+  // It never forgets or revises what it has read.
+  claim every method { (old @seen).is_prefix_of(@seen) }
+
+// It's of this position, or has a link of this service that leads past it.
+pub spec fn settles(sighting: Sighting, service: Service?, position: Position) -> Bool {
+  if sighting.position <= position { return sighting.position == position }
+  sighting.value is :entry(entry)
+    and service == entry.line.service
+    and not is_at_or_before(position, entry.link)
+}
+
+pub spec fn accounts_for(seen: [Sighting], service: Service?, position: Position) -> Bool {
+  any sighting in seen { settles(sighting, service, position) }
+}
+
+// A round that has got to `at` has accounted for all that's behind it.
+spec fn is_on_course(seen: [Sighting], service: Service?, at: Position, last: Position) -> Bool {
+  every position: Position {
+    is_behind = if service is none { position < at } else { at < position <= last }
+    if is_behind { accounts_for(seen, service, position) }
+  }
+}
 
 // It waits `patience` ticks for a position's writer before it repairs that position.
 pub fn Reader.new(id: Size, patience: Size, service: Service? = none) -> Reader {
   Reader { id, service, patience }
 }
 
+pub fn Reader.wants(self, line: Line) -> Bool { @service is none or @service == line.service }
+
 // The lines that it was after, in the log's order.
 pub fn Reader.lines(self) -> List<(Position, Line)> {
+  claim every sighting in @seen {
+    if sighting.value is :entry(entry) and @wants(entry.line) {
+      result.has((sighting.position, entry.line))
+    }
+  }
+
+  claim every (position, line) in result {
+    @wants(line) and any sighting in @seen {
+      sighting.position == position and sighting.value is :entry(entry) and entry.line == line
+    }
+  }
+
+  claim every at in 1..result.size { result[at - 1].0 <= result[at].0 }
+
   var lines = List<(Position, Line)>()
   for sighting in @seen {
-    if sighting.value is :entry(entry) and (@service is none or @service == entry.line.service) {
+    if sighting.value is :entry(entry) and @wants(entry.line) {
       lines.push((sighting.position, entry.line))
     }
   }
@@ -65,17 +108,33 @@ pub fn Reader.receive(edit self, layout: Layout, packet: Packet) {
 }
 
 fn Reader.move_on(edit self, sighting: Sighting, last: Position) {
-  next: Position? = match @service {
-    some(service) => step_back(sighting, service)
-    none => sighting.position + 1
-  }
+  proved require is_on_course(@seen, @service, sighting.position, last)
 
   @seen.push(sighting)
-  if next is some(position) and @covered <= position <= last {
+  if @next_position(sighting, last) is some(position) {
     @look_up(position, last)
   } else {
+    prove every position in @covered..last + 1 { accounts_for(@seen, @service, position) } by {
+      prove accounts_for(old @seen, @service, position) or settles(sighting, @service, position)
+      prove if accounts_for(old @seen, @service, position) {
+        accounts_for(@seen, @service, position)
+      }
+
+      prove identical(@seen[@seen.size - 1], sighting)
+    }
+
     @covered = last + 1
     @enter(:asking)
+  }
+}
+
+// Returns none at the end of the round.
+fn Reader.next_position(self, sighting: Sighting, last: Position) -> Position? {
+  if @service is some(service) {
+    position = try step_back(sighting, service)
+    if position >= @covered { position } else { none }
+  } else {
+    if sighting.position < last { sighting.position + 1 } else { none }
   }
 }
 
@@ -87,10 +146,16 @@ fn step_back(sighting: Sighting, service: Service) -> Link {
 }
 
 fn Reader.look_up(edit self, position: Position, last: Position) {
+  proved require is_on_course(@seen, @service, position, last)
+
   @enter(:reading(:looking(position, @patience), last))
 }
 
 fn Reader.enter(edit self, take stage: Stage) {
+  proved require if stage is :reading(lookup, last) {
+    is_on_course(@seen, @service, lookup.position(), last)
+  }
+
   @stage = stage
   @timer = ResendTimer.new()
 }
