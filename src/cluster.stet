@@ -1,5 +1,6 @@
 // All the machines, and the packets between them. Its methods are the steps that can happen, and
 // the caller chooses their order. A dead machine is one that takes no more steps.
+// Every step keeps the claims below, and guarantees.stet says what follows from them.
 import ./agreement { chains_agree, keeps_all, packet_agrees, reader_agrees, writer_agrees }
 import ./counter { Counter }
 import ./links {
@@ -20,6 +21,7 @@ pub type Cluster {
   pub readonly writers: List<Writer> = [],
   pub readonly readers: List<Reader> = [],
   pub readonly in_flight: List<Packet> = [],
+  // Every ticket that has been handed out, which only proofs can see.
   pub readonly grants: ProofOnly<List<Grant>> = proof_only([]),
 }
   claim every id, writer in @writers { writer.id == id }
@@ -52,11 +54,7 @@ pub fn Cluster.new(layout: Layout) -> Cluster {
   for chain in 0..layout.chains {
     invariant every _, node in nodes { node.slots.is_empty() }
 
-    for rank in 0..layout.length {
-      invariant every _, node in nodes { node.slots.is_empty() }
-
-      nodes[NodeId { chain, rank }] = Node.new()
-    }
+    for rank in 0..layout.length { nodes[NodeId { chain, rank }] = Node.new() }
   }
 
   Cluster { layout, nodes }

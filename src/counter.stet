@@ -24,11 +24,7 @@ pub fn Counter.new() -> Counter { Counter {} }
 // It will go on from the last position that's stored, so it may repeat some that it handed out.
 pub fn Counter.restart(edit self, layout: Layout) {
   var unsealed = Set<Size>()
-  for chain in 0..layout.chains {
-    invariant every earlier in 0..chain { unsealed.has(earlier) }
-
-    unsealed.add(chain)
-  }
+  for chain in 0..layout.chains { unsealed.add(chain) }
 
   self = Counter { epoch: @epoch + 1, unsealed }
 }

@@ -114,15 +114,6 @@ fn Reader.move_on(edit self, sighting: Sighting, last: Position) {
   if @next_position(sighting, last) is some(position) {
     @look_up(position, last)
   } else {
-    prove every position in @covered..last + 1 { accounts_for(@seen, @service, position) } by {
-      prove accounts_for(old @seen, @service, position) or settles(sighting, @service, position)
-      prove if accounts_for(old @seen, @service, position) {
-        accounts_for(@seen, @service, position)
-      }
-
-      prove identical(@seen[@seen.size - 1], sighting)
-    }
-
     @covered = last + 1
     @enter(:asking)
   }
