@@ -18,3 +18,20 @@
 4. No line is in the log twice.
 5. Following a service's backward links finds all of its lines, and no others.
 6. A dead writer blocks nobody: readers get to the end of the log, and the other writers finish.
+
+## Other rules
+- Position p is on chain p mod the number of chains, and no node is in two chains.
+- The counter keeps only the number of its restarts. It resumes after the last position that any
+  head holds, and answers nobody until every head is sealed.
+- A restarted counter doesn't know whose lines came before it, so each service's first link points
+  to the position just before where it resumed. From junk or another service's line, a reader goes
+  back one position at a time. A quiet service is therefore slower to read after a restart.
+- A writer's lines are in the log in the order that it wrote them.
+- A writer that loses a position asks for another. A ticket that's lost or sent twice leaves a hole,
+  which becomes junk like any other.
+- A killed writer stays dead, and a new one takes its place. Its line is in the log if it reached
+  the head in time, and is lost if not. Nobody sends it again.
+- A reader can't tell a slow writer from a dead one, so it repairs after `--patience` ticks either
+  way. A repair is printed for each reader whose write gave a node a value that it lacked.
+- Packets for a dead machine are counted as lost.
+- The lines are made up, for four services: api, auth, billing and db.
