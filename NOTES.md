@@ -34,4 +34,5 @@
 - A reader can't tell a slow writer from a dead one, so it repairs after `--patience` ticks either
   way. A repair is printed for each reader whose write gave a node a value that it lacked.
 - Packets for a dead machine are counted as lost.
+- If a rule was broken and output was lost too, the exit status is 3, and the rule is still named.
 - The lines are made up, for four services: api, auth, billing and db.

@@ -6,25 +6,30 @@ import system
 import ./audit
 import ./report
 import ./settings { Settings }
-import ./simulator
+import ./simulator { Run }
+import ./workload { Source }
 
 fn main() -> u8 {
   options = cli.read<Settings>("sharedlog") catch e { return cli.report(e) }
-  run = simulator.run(options)
+  print_and_audit(simulator.run(options), options.service)
+}
+
+// Returns the exit status.
+fn print_and_audit(run: Run, service: Source?) -> u8 {
   violations = audit.violations(run)
 
-  output = match options.service {
+  // These come first, so that they're told even if the report can't be.
+  for violation in violations {
+    Log.line("sharedlog: {system.unquoted_line(violation.message())}")
+  }
+
+  output = match service {
     some(source) => report.one_service(run, source.name)
     none => report.whole_run(run) + "Broken rules: {violations.size}.\n"
   }
 
-  io.with_stdout(print => print(output)) catch e {
-    return io.report(3, "sharedlog: output was lost: {e}")
-  }
-
-  for violation in violations {
-    Log.line("sharedlog: {system.unquoted_line(violation.message())}")
-  }
+  // Unlike a buffered print, this leaves the exit status to us when a pipe is closed.
+  io.write_stdout(output) catch e { return io.report(3, "sharedlog: output was lost: {e}") }
 
   if violations.is_empty() { 0 } else { 1 }
 }

@@ -1,7 +1,8 @@
 // These tests run the real main on a simulated machine.
-import server/scenarios { CommandResult, run_command }
+import server/scenarios { CommandResult, run_command, start_command }
 
 const seed_2: [u8] = embed "../test/seed-2.out"
+const lost_output = "sharedlog: output was lost: \"standard output\": it's closed\n"
 
 fn with_tool(scene: fn()) { scenarios.run(main, autostart: false, scene) }
 
@@ -38,5 +39,46 @@ test "options that make no sense are refused" with scenarios {
   with_tool(() => {
     expect run_command(arguments)
       == CommandResult { exit_code: 2, stderr: "sharedlog: {message} (see --help)\n" }
+  })
+}
+
+test "it exits with 3 if its output is lost" with scenarios {
+  with_tool(() => {
+    tool = start_command(each("", "--service api"))
+    tool.close_output()
+    expect tool.wait_for_exit(10s) == 3
+    expect tool.stderr() == lost_output
+  })
+}
+
+// No options make the machines break a rule, so this main spoils the record of a good run.
+fn main_with_broken_rules() -> u8 {
+  options = cli.read<Settings>("sharedlog") catch e { return cli.report(e) }
+  var run = simulator.run(Settings { seed: 2, lines: 6, writer_kills: 2 })
+  run.copies[1][0] = :junk
+  run.receipts[0].position = 4
+  print_and_audit(run, options.service)
+}
+
+const broken_rules = """
+  sharedlog: the nodes don't all hold the same thing at position 1
+  sharedlog: a writer thinks that it won position 4, but it didn't
+
+  """
+
+test "it exits with 1 if a rule was broken, says which, and still prints the run" with scenarios {
+  scenarios.run(main_with_broken_rules, autostart: false, () => {
+    stdout = seed_2.utf8_lossy().replace("Broken rules: 0.", "Broken rules: 2.")
+    expect run_command("") == CommandResult { exit_code: 1, stdout, stderr: broken_rules }
+    expect run_command("--service auth") == CommandResult { exit_code: 1, stderr: broken_rules }
+  })
+}
+
+test "lost output doesn't hide a broken rule" with scenarios {
+  scenarios.run(main_with_broken_rules, autostart: false, () => {
+    tool = start_command("")
+    tool.close_output()
+    expect tool.wait_for_exit(10s) == 3
+    expect tool.stderr() == broken_rules + lost_output
   })
 }
