@@ -1,8 +1,10 @@
-// Checks a finished run against the rules, using only its record and none of the machines' logic.
+// Checks a run against the rules, using only its record and none of the machines' logic.
 import ./log { Line, Position, Value }
 import ./simulator { Run }
 
 pub type Violation =
+  | stuck
+  | blocked(reader: Size, Position)
   | unsettled(Position)
   | misread(reader: Size, Position)
   | false_receipt(Position)
@@ -13,6 +15,8 @@ pub type Violation =
 
 pub fn Violation.message(self) -> Text {
   match self {
+    :stuck => "the run was stopped, since it gets no further even on a perfect network"
+    :blocked(reader, position) => "reader {reader} is still waiting at position {position}"
     :unsettled(position) => "the nodes don't all hold the same thing at position {position}"
     :misread(reader, position) => "reader {reader} read what isn't at position {position}"
     :false_receipt(position) => "a writer thinks that it won position {position}, but it didn't"
@@ -25,6 +29,11 @@ pub fn Violation.message(self) -> Text {
 
 pub fn violations(run: Run) -> List<Violation> {
   var found = List<Violation>()
+  if run.is_stuck { found.push(:stuck) }
+  for reader in run.readers {
+    if reader.stage is :reading(lookup, _) { found.push(:blocked(reader.id, lookup.position())) }
+  }
+
   for position, copies in run.copies {
     if copies.any(held => held is none or held != copies[0]) { found.push(:unsettled(position)) }
   }

@@ -1,37 +1,9 @@
 import ./log { Entry }
+import ./samples { Scenario }
 import ./settings { Settings }
 
-type Few = Int where 1 <= it <= 4
-type UpTo40 = Int where 0 <= it <= 40
-type UpTo12 = Int where 1 <= it <= 12
-
-data Weather { patience: UpTo40, delay: UpTo12, loss: UpTo40, repeats: UpTo40 }
-data Shape { writers: UpTo12, readers: Few, chains: Few, chain_length: Few }
-
-test "no run breaks a rule" (
-  seed: Int,
-  shape: Shape,
-  weather: Weather,
-  spared_lines: UpTo40,
-  writer_kills: UpTo40,
-  counter_kills: UpTo40,
-) {
-  settings = Settings {
-    seed,
-    lines: spared_lines + writer_kills,
-    writers: shape.writers,
-    readers: shape.readers,
-    chains: shape.chains,
-    chain_length: shape.chain_length,
-    writer_kills,
-    counter_kills,
-    patience: weather.patience,
-    delay: weather.delay,
-    loss: weather.loss,
-    repeats: weather.repeats,
-  }
-
-  expect violations(simulator.run(settings)) == []
+test "no run breaks a rule" (scenario: Scenario) {
+  expect violations(simulator.run(scenario.settings())) == []
 }
 
 // One writer puts three lines at positions 0 to 2, and the tests below then tamper with the record.

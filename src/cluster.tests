@@ -48,6 +48,16 @@ fn Cluster.recover_counter(edit self) -> List<Event> {
   @deliver_all()
 }
 
+// A fault for the simulator's tests: every head will refuse every entry.
+pub fn seal_for_good(edit cluster: Cluster) {
+  for chain in 0..cluster.layout.chains {
+    head = NodeId { chain, rank: 0 }
+    cluster.in_flight.push(Packet { from: :counter, to: :node(head), message: :seal(1_000_000) })
+  }
+
+  _ = cluster.deliver_all()
+}
+
 test "a position whose writer died before writing becomes junk, and the next is read" {
   var cluster = Cluster.new(layout)
   cluster.start_writer("api", requests: 1)

@@ -74,6 +74,23 @@ test "it exits with 1 if a rule was broken, says which, and still prints the run
   })
 }
 
+fn main_that_gets_stuck() -> u8 { print_and_audit(simulator.run_with_idle_readers(), none) }
+
+test "it exits with 1 if the run got stuck, and says where" with scenarios {
+  scenarios.run(main_that_gets_stuck, autostart: false, () => {
+    outcome = run_command("")
+    expect outcome.exit_code == 1
+    expect outcome.stderr == """
+      sharedlog: the run was stopped, since it gets no further even on a perfect network
+      sharedlog: reader 0 is still waiting at position 3
+      sharedlog: reader 1 is still waiting at position 3
+      sharedlog: the nodes don't all hold the same thing at position 3
+      sharedlog: reader 1 didn't find exactly the lines that it was after
+
+      """
+  })
+}
+
 test "lost output doesn't hide a broken rule" with scenarios {
   scenarios.run(main_with_broken_rules, autostart: false, () => {
     tool = start_command("")

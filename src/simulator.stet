@@ -1,6 +1,6 @@
 // Runs a cluster on a simulated network, a tick at a time, until every line has been dealt with and
-// the readers have caught up. It kills writers and the counter along the way. All of its
-// choices come from the seed.
+// the readers have caught up, or until it's stuck. It kills writers and the counter along the way.
+// All of its choices come from the seed.
 import random { Rng }
 import ./cluster { Cluster, Event }
 import ./log { Layout, Line, NodeId, Position, Value }
@@ -11,6 +11,10 @@ import ./workload { Source }
 import ./writer { Loss, Receipt }
 
 const max_downtime_ticks = 4
+
+// How long a run goes without progress before it's suspected of being stuck. A shorter time would
+// give the same verdicts, but each suspicion costs a copy of the whole run.
+const suspicious_ticks = 10_000
 
 pub type Incident =
   | writer_killed(writer: Size, Position, rank: Size)  // `rank` nodes had confirmed its entry
@@ -38,6 +42,7 @@ pub data Run {
   copies: List<List<Value?>>,  // for each position, what its chain holds from head to tail
   receipts: List<Receipt>,
   readers: List<Reader>,
+  is_stuck: Bool,  // it was stopped, since it would never have finished
 }
 
 // What the position's tail holds.
@@ -73,11 +78,7 @@ type Simulator {
   history: History = History {},
 }
 
-pub fn run(settings: Settings) -> Run {
-  var simulator = Simulator.new(settings)
-  while not simulator.is_finished() { simulator.tick() }
-  simulator.into_run()
-}
+pub fn run(settings: Settings) -> Run { Simulator.new(settings).run_to_end() }
 
 fn Simulator.new(settings: Settings) -> Simulator {
   var cluster = Cluster.new(Layout { chains: settings.chains, length: settings.chain_length })
@@ -93,13 +94,66 @@ fn Simulator.new(settings: Settings) -> Simulator {
   Simulator { settings, rng, cluster, workers, lines_to_doom: settings.writer_kills, counter_kills }
 }
 
+fn Simulator.run_to_end(take self) -> Run {
+  var ticks = suspicious_ticks + @ticks_to_progress()
+  while not @is_finished() {
+    if @makes_progress(ticks) { continue }
+    if @is_stuck() { break }
+    ticks *= 2
+  }
+
+  @into_run()
+}
+
+// Runs for this many ticks or to the end, and returns whether it got anywhere.
+fn Simulator.makes_progress(edit self, ticks: Int) -> Bool {
+  before = @progress()
+  for _ in 0..ticks {
+    if @is_finished() { return true }
+    @tick()
+  }
+
+  @progress() > before
+}
+
+// Grows as the run gets nearer to its end, and can't grow forever. So reading doesn't count until
+// the writers are done, or one that lost every position would keep the readers busy for good. Nor
+// does reading more positions than there are.
+fn Simulator.progress(self) -> Int {
+  lines_done = @history.submitted.size - @busy_writers()
+  kills_done = @settings.counter_kills - @counter_kills.size
+  if lines_done < @settings.lines { return lines_done + kills_done }
+  lines_done + kills_done + @cluster.readers.sum(reader => min(reader.seen.size, @first_fresh))
+}
+
+// No time limit could tell a stuck run from an unlucky one, since at --loss 99 a good run takes
+// hundreds of millions of ticks. So this takes luck out of it, by trying a copy on a perfect
+// network.
+fn Simulator.is_stuck(self) -> Bool {
+  var trial = copy self
+  trial.settings = Settings { ..@settings, delay: 1, loss: 0, repeats: 0 }
+  not trial.makes_progress(@ticks_to_progress())
+}
+
+// More than a perfect network needs, from any state. That may take a restart of the counter, a few
+// resends, a reader's patience and a trip down a chain. A writer may also lose every position that
+// the counter has yet to repeat, since readers could have filled them all.
+fn Simulator.ticks_to_progress(self) -> Int {
+  to_repeat = max(@first_fresh - @cluster.counter.next, 0)
+  100 + @settings.patience + 10 * (@settings.chain_length + to_repeat)
+}
+
+fn Simulator.busy_writers(self) -> Int {
+  @workers.count(worker => @cluster.writers[worker.id].stage is not :idle)
+}
+
 fn Simulator.lines_left(self) -> Int { @settings.lines - @history.submitted.size }
 
 fn Simulator.is_finished(self) -> Bool {
   @lines_left() == 0
     and @counter_kills.is_empty()
     and @cluster.counter.is_serving()
-    and @workers.all(worker => @cluster.writers[worker.id].stage is :idle)
+    and @busy_writers() == 0
     and @cluster.readers.all(reader => @has_caught_up(reader))
 }
 
@@ -227,6 +281,7 @@ fn Simulator.into_run(take self) -> Run {
   var end = 0
   for _, node in @cluster.nodes { end = max(end, node.end) }
   Run {
+    is_stuck: not @is_finished(),
     copies: List.filled_by(end, position => @cluster.copies(position)),
     receipts: @cluster.writers.flat_map(writer => copy writer.receipts),
     readers: @cluster.readers,

@@ -1,3 +1,6 @@
+import sim
+import ./samples { Scenario }
+
 const no_kills = Settings { writer_kills: 0, counter_kills: 0 }
 const calm = Settings { ..no_kills, delay: 1, loss: 0, repeats: 0 }
 
@@ -42,4 +45,88 @@ test "a stormy run has both kinds of repair, repeated positions, and each way to
   expect outcome.count(incident => incident is :lost(_, _, :to_junk)) > 0
   expect outcome.count(incident => incident is :lost(_, _, :to_seal)) > 0
   expect outcome.count(incident => incident is :lost(_, _, :to_writer(_))) > 0
+}
+
+// The machines keep rule 6, so the next tests have to break it for them.
+// Here the readers never repair anything, as they wait far longer than the settings say.
+pub fn run_with_idle_readers() -> Run {
+  settings = Settings { ..calm, seed: 1, lines: 4, writers: 1, readers: 1, writer_kills: 2 }
+  var simulator = Simulator.new(Settings { ..settings, patience: 1 << 40 })
+  simulator.settings = settings
+  simulator.run_to_end()
+}
+
+test "a run is stopped if its readers never get past a dead writer" {
+  outcome = run_with_idle_readers()
+  expect outcome.is_stuck and outcome.receipts.size == 2
+}
+
+test "a run is stopped if one writer never finishes, but not until the others have" {
+  var simulator = Simulator.new(no_kills)
+  simulator.dead_writers.add(0)  // It goes on asking, and hears nothing.
+  outcome = simulator.run_to_end()
+  expect outcome.is_stuck and outcome.receipts.size == 23
+}
+
+test "a run is stopped if the counter never comes back" {
+  var simulator = Simulator.new(no_kills)
+  simulator.counter_downtime = 1 << 40
+  expect simulator.run_to_end().is_stuck
+}
+
+test "a run is stopped if writers lose every position, though the readers keep reading" {
+  var simulator = Simulator.new(Settings { ..calm, writers: 1, readers: 1 })
+  cluster.seal_for_good(edit simulator.cluster)
+  outcome = simulator.run_to_end()
+  expect outcome.is_stuck and outcome.receipts.is_empty()
+  expect outcome.readers[0].seen.size > 100
+}
+
+test "a run that's only slow isn't stopped, and being suspected doesn't change it" {
+  short = Settings { lines: 2, writers: 1, readers: 1, writer_kills: 1, chain_length: 2 }
+  settings =
+    each(Settings { ..short, loss: 95 }, Settings { ..short, patience: 3 * suspicious_ticks })
+  var unwatched = Simulator.new(settings)
+  while not unwatched.is_finished() { unwatched.tick() }
+  expect unwatched.history.ticks > 3 * suspicious_ticks
+
+  outcome = run(settings)
+  expect not outcome.is_stuck and outcome.history == unwatched.history
+}
+
+test "a good run never looks stuck, wherever it's tried" (scenario: Scenario) {
+  var simulator = Simulator.new(scenario.settings())
+  while not simulator.is_finished() {
+    expect not simulator.is_stuck()
+    _ = simulator.makes_progress(1 + Sim.below(100))
+  }
+}
+
+test "nor does one whose counter repeats a long stretch of positions that are now junk" {
+  var simulator = Simulator.new(Settings { ..calm, lines: 1, writers: 1, patience: 0 })
+
+  // Its tickets are lost for a while. The readers hear how far they go, but haven't filled them.
+  simulator.dead_writers.add(0)
+  simulator.submit_line(0)
+  for _ in 0..1200 {
+    simulator.tick_worker(0)
+    while not simulator.cluster.in_flight.is_empty() { simulator.carry(0) }
+  }
+
+  simulator.cluster.tick_reader(0)
+  for _ in 0..2 { simulator.carry(0) }
+
+  // So the counter resumes at 0, and they fill them all before the writer is back.
+  simulator.cluster.restart_counter()
+  simulator.cluster.tick_counter()
+  while not simulator.cluster.in_flight.is_empty() { simulator.carry(0) }
+  while simulator.cluster.readers[0].covered < 100 {
+    simulator.cluster.tick_reader(0)
+    simulator.carry(0)
+    simulator.carry(0)
+  }
+
+  simulator.dead_writers.clear()
+  expect not simulator.is_stuck()
+  expect simulator.run_to_end().receipts.map(receipt => receipt.position) == [100]
 }
