@@ -64,7 +64,7 @@ fn position_row(run: Run, position: Position) -> List<Text> {
       entry.line.text,
     ]
     some(:junk) => ["{position}", "", "", "(junk)"]
-    none => ["{position}", "", "", "(unwritten)"]
+    none => ["{position}", "", "", "(unfinished)"]
   }
 }
 
@@ -100,15 +100,23 @@ fn services(run: Run) -> Text {
 
 fn summary(run: Run) -> Text {
   logged = run.lines().size
-  confirmed = run.receipts.size
-  missing = run.history.submitted.size - logged
+  junk = run.copies.count(chain => chain.last() is some(some(:junk)))
   traffic = run.history.traffic
   """
-    Positions: {logged} with lines, {run.copies.size - logged} junk.
-    Confirmed lines: {confirmed}.
-    Lines cut short by a kill: {logged - confirmed} in the log, {missing} lost.
+    Positions: {logged} with lines, {junk} junk.
+    Confirmed lines: {run.receipts.size}.
+    {unconfirmed_lines(run, logged)}
     Packets: {traffic.delivered} delivered, {traffic.lost} lost, {traffic.repeated} repeated.
     Ticks: {run.history.ticks}.
 
     """
+}
+
+fn unconfirmed_lines(run: Run, logged: Size) -> Text {
+  if run.is_stuck {
+    return "The run got stuck, so the other lines are undecided."
+  }
+
+  missing = run.history.submitted.size - logged
+  "Lines cut short by a kill: {logged - run.receipts.size} in the log, {missing} lost."
 }

@@ -1,0 +1,107 @@
+import ./log { NodeId, Value }
+import ./samples { Scenario, entry }
+import ./simulator { History }
+
+// No two numbers in a case are equal, so none can stand in for another.
+test describe {
+  :writer_killed(7, 30, 0)     => "writer 7 is killed, with position 30 confirmed by 0 nodes"
+  :writer_killed(7, 30, 1)     => "writer 7 is killed, with position 30 confirmed by 1 node"
+  :counter_killed              => "the counter is killed"
+  :counter_resumed(30)         => "the counter has sealed the heads, and resumes at 30"
+  :repeated(30)                => "the counter hands out position 30 again"
+  :lost(7, 30, :to_junk)       => "writer 7 loses position 30 to junk"
+  :lost(7, 30, :to_writer(12)) => "writer 7 loses position 30 to writer 12"
+  :lost(7, 30, :to_seal)       => "writer 7 loses position 30 to the seal"
+}
+
+fn repair(tick: Size, reader: Size, position: Position, rank: Size, value: Value) -> Repair {
+  Repair { tick, reader, node: NodeId { chain: position % 3, rank }, position, value }
+}
+
+test "readers that share a repair each get a row, with the nodes that they wrote" {
+  history = History {
+    repairs: [
+      repair(tick: 50, reader: 4, position: 8, rank: 0, value: :junk),
+      repair(tick: 51, reader: 5, position: 9, rank: 1, value: entry(7)),
+      repair(tick: 52, reader: 5, position: 9, rank: 2, value: entry(7)),
+      repair(tick: 53, reader: 6, position: 8, rank: 1, value: :junk),
+      repair(tick: 54, reader: 4, position: 8, rank: 2, value: :junk),
+      repair(tick: 55, reader: 4, position: 9, rank: 3, value: entry(7)),
+    ],
+  }
+
+  expect repairs(Run { history, copies: [], receipts: [], readers: [], is_stuck: false }) == """
+    Repairs
+    tick  position  reader  what                        nodes written
+      50         8       4  filled with junk            2.0 2.2
+      51         9       5  completed writer 7's entry  0.1 0.2
+      53         8       6  completed the junk          2.1
+      55         9       4  completed writer 7's entry  0.3
+
+    """
+}
+
+test "a stuck run's unfinished position isn't called junk, nor its line lost" {
+  text = whole_run(simulator.run_with_idle_readers())
+  expect rows_of(text, "Log")[3] == "3 (unfinished)"
+  expect text.contains("""
+    Positions: 3 with lines, 0 junk.
+    Confirmed lines: 2.
+    The run got stuck, so the other lines are undecided.
+    """)
+}
+
+// The rows below a section's header, with one space between words.
+fn rows_of(report: Str, title: Str) -> List<Text> {
+  for part in report.split_text("\n\n") {
+    lines = part.lines()
+    if lines[0] == title { return lines[2..].map(line => line.words().list().join(" ")) }
+  }
+
+  expect report.lines().has("{title}: none")
+  []
+}
+
+test "every write of a repair is printed once, and no other" (scenario: Scenario) {
+  run = simulator.run(scenario.settings())
+  var unprinted = copy run.history.repairs
+  for row in rows_of(whole_run(run), "Repairs") {
+    // A row is about the earliest write that's left, and all the others of that reader there.
+    first = copy unprinted[0]
+    what = match run.copies[first.position][0] {
+      some(:entry(entry)) => "completed writer {entry.line.writer}'s entry"
+      else => if first.node.rank == 0 { "filled with junk" } else { "completed the junk" }
+    }
+
+    var expected = "{first.tick} {first.position} {first.reader} {what}"
+    for write in unprinted {
+      if write.position == first.position and write.reader == first.reader {
+        expected.add(" {write.node.chain}.{write.node.rank}")
+      }
+    }
+
+    expect row == expected
+    unprinted.retain(write => write.position != first.position or write.reader != first.reader)
+  }
+
+  expect unprinted == []
+}
+
+test "the incidents and the log are printed whole, and in order" (scenario: Scenario) {
+  run = simulator.run(scenario.settings())
+  text = whole_run(run)
+  expect rows_of(text, "Incidents")
+    == run.history.incidents.map(((tick, incident)) => "{tick} {describe(incident)}")
+
+  rows = rows_of(text, "Log")
+  expect rows.size == run.copies.size
+  for position, chain in run.copies {
+    expect rows[position]
+      == if chain[0] is some(:entry(entry)) {
+        link = entry.link.map(target => "{target}") else "-"
+        "{position} {link} {entry.line.writer} {entry.line.service} {entry.line.text}"
+      } else {
+        "{position} (junk)"
+      }
+  }
+}
