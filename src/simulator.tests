@@ -130,3 +130,49 @@ test "nor does one whose counter repeats a long stretch of positions that are no
   expect not simulator.is_stuck()
   expect simulator.run_to_end().receipts.map(receipt => receipt.position) == [100]
 }
+
+// The incidents that a tick must have had, judging only by the machines before and after it. Lost
+// positions are left out, since a writer can get one and lose it within a tick.
+fn evident_incidents(
+  before: Simulator,
+  after: Simulator,
+  edit handed_out: Set<Position>,
+) -> List<Incident> {
+  var found = List<Incident>()
+  (was, now) = (before.cluster.counter, after.cluster.counter)
+  if now.epoch > was.epoch { found.push(:counter_killed) }
+  for slot, worker in before.workers {
+    if after.workers[slot].id == worker.id { continue }
+    :writing(_, write) = before.cluster.writers[worker.id].stage else panic("it wasn't writing")
+    found.push(:writer_killed(worker.id, write.position, write.rank))
+  }
+
+  if not now.is_serving() { return found }
+  if not was.is_serving() { found.push(:counter_resumed(now.first)) }
+  for position in max(was.next, now.first)..now.next {
+    if handed_out.has(position) { found.push(:repeated(position)) }
+    handed_out.add(position)
+  }
+
+  found
+}
+
+test "every kill, restart and repeat is noted in its tick, and the dead stay dead" (
+  scenario: Scenario,
+) {
+  var simulator = Simulator.new(scenario.settings()), handed_out = Set<Position>()
+  while not simulator.is_finished() {
+    before = copy simulator
+    simulator.tick()
+    var noted = List<Incident>()
+    for (tick, incident) in simulator.history.incidents[before.history.incidents.size..] {
+      expect tick == simulator.history.ticks
+      if incident is not :lost(_, _, _) { noted.push(incident) }
+    }
+
+    expect noted == evident_incidents(before, simulator, edit handed_out)
+    for id in before.dead_writers {
+      expect simulator.cluster.writers[id] == before.cluster.writers[id]
+    }
+  }
+}
