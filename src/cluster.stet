@@ -11,6 +11,7 @@ import ./log { Layout, NodeId, Position, Service, Ticket, Value }
 import ./messages { Address, Message, Packet }
 import ./once { heads_hold_latest_tries, packet_adds_no_twin }
 import ./reader { Reader }
+import ./record { gained, gave_up, is_true_loss }
 import ./storage { Node }
 import ./writer { Outcome, Writer }
 
@@ -106,6 +107,31 @@ pub fn Cluster.repeat(edit self, index: Size) { @in_flight.push(copy @in_flight[
 
 // The last packet in flight takes the delivered one's index, and any reply goes at the end.
 pub fn Cluster.deliver(edit self, index: Size) -> Event? {
+  // It reports a store exactly when a node gains a value, and says who sent it.
+  spec sender = (old @in_flight)[index].from
+  claim every id: NodeId {
+    every position: Position {
+      if gained(old @nodes, @nodes, id, position) is some(value) {
+        result == :stored(sender, id, position, value)
+      }
+    }
+  }
+
+  claim if result is some(:stored(client, id, position, value)) {
+    client == sender and gained(old @nodes, @nodes, id, position) == value
+  }
+
+  // It reports a loss exactly when a writer gives up a position, and gives the true reason.
+  claim @writers.size == old @writers.size
+  claim every id, writer in @writers {
+    gave_up((old @writers)[id], writer)
+      == (result is some(:tried(loser, :lost(_, _))) and loser == id)
+  }
+
+  claim if result is some(:tried(id, :lost(position, loss))) {
+    id < @writers.size and is_true_loss(@layout, @nodes, (old @writers)[id], position, loss)
+  }
+
   packet = @in_flight.swap_remove(index)
   match packet.to {
     :counter => @deliver_to_counter(packet)

@@ -6,6 +6,7 @@ import ./cluster { Cluster, Event }
 import ./log { Layout, Line, NodeId, Position, Value }
 import ./messages { Address }
 import ./reader { Reader }
+import ./record { gained, gave_up, is_true_loss }
 import ./settings { Percent, Settings }
 import ./workload { Source }
 import ./writer { Loss, Receipt }
@@ -242,6 +243,41 @@ fn Simulator.submit_line(edit self, writer: Size) {
 
 // Ends a packet's journey, one way or another.
 fn Simulator.carry(edit self, index: Size) {
+  spec before = old @cluster
+  spec repairs = old @history.repairs
+  spec incidents = old @history.incidents
+
+  // Whatever a reader gives a node is recorded as a repair, and nothing else is.
+  claim every node: NodeId {
+    every position: Position {
+      if gained(before.nodes, @cluster.nodes, node, position) is some(value)
+          and before.in_flight[index].from is :reader(reader) {
+        @history.repairs
+          == repairs + [Repair { tick: @history.ticks, reader, node, position, value }]
+      }
+    }
+  }
+
+  claim @history.repairs == repairs
+    or (@history.repairs.last() is some(repair)
+      and before.in_flight[index].from == :reader(repair.reader)
+      and gained(before.nodes, @cluster.nodes, repair.node, repair.position) == repair.value)
+
+  // Each position that a writer gives up is recorded as lost, and each recorded loss is true.
+  claim incidents.is_prefix_of(@history.incidents)
+  claim every id, writer in @cluster.writers {
+    if gave_up(before.writers[id], writer) {
+      @history.incidents.get(incidents.size) is some((_, :lost(loser, _, _))) and loser == id
+    }
+  }
+
+  claim every (_, incident) in @history.incidents[incidents.size..] {
+    if incident is :lost(id, position, loss) {
+      gave_up(before.writers[id], @cluster.writers[id])
+        and is_true_loss(@cluster.layout, @cluster.nodes, before.writers[id], position, loss)
+    }
+  }
+
   if @is_dead(@cluster.in_flight[index].to) or @happens(@settings.loss) {
     @history.traffic.lost += 1
     @cluster.lose(index)
