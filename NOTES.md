@@ -18,6 +18,8 @@
 4. No line is in the log twice.
 5. Following a service's backward links finds all of its lines, and no others.
 6. A dead writer blocks nobody: readers get to the end of the log, and the other writers finish.
+7. The log has only lines that writers were given, with the same service and text, and a writer's
+   lines are there in the order that it was given them.
 
 ## Other rules
 - Position p is on chain p mod the number of chains, and no node is in two chains.
@@ -26,7 +28,6 @@
 - A restarted counter doesn't know whose lines came before it, so each service's first link points
   to the position just before where it resumed. From junk or another service's line, a reader goes
   back one position at a time. A quiet service is therefore slower to read after a restart.
-- A writer's lines are in the log in the order that it wrote them.
 - A writer that loses a position asks for another. A ticket that's lost or sent twice leaves a hole,
   which becomes junk like any other.
 - A killed writer stays dead, and a new one takes its place. Its line is in the log if it reached

@@ -7,9 +7,10 @@ import ./links {
   Grant, heads_hold_grants, is_remembered, links_skip_nothing, packet_keeps_links, seals_are_real,
   writer_has_grant,
 }
-import ./log { Layout, NodeId, Position, Service, Ticket, Value }
+import ./log { Layout, Line, NodeId, Position, Service, Ticket, Value }
 import ./messages { Address, Message, Packet }
 import ./once { heads_hold_latest_tries, packet_adds_no_twin }
+import ./order { has_line, has_only, numbers_rise }
 import ./reader { Reader }
 import ./record { gained, gave_up, is_true_loss }
 import ./storage { Node }
@@ -24,6 +25,8 @@ pub type Cluster {
   pub readonly in_flight: List<Packet> = [],
   // Every ticket that has been handed out, which only proofs can see.
   pub readonly grants: ProofOnly<List<Grant>> = proof_only([]),
+  // Every line that `append` has been given, in order, which only proofs can see.
+  pub readonly given: ProofOnly<List<Line>> = proof_only([]),
 }
   claim every id, writer in @writers { writer.id == id }
   // Nothing that's stored ever changes, and all that anyone has said or heard of it is true.
@@ -42,6 +45,13 @@ pub type Cluster {
   claim every grant in @grants { is_remembered(@counter, grant) }
   claim every writer in @writers { writer_has_grant(@grants, writer) }
   claim every packet in @in_flight { packet_keeps_links(@nodes, @grants, packet) }
+  // The writers have exactly the lines that they were given.
+  claim every method except [append] { @given == old @given }
+  claim numbers_rise(@given)
+  claim every line in @given {
+    line.writer < @writers.size and has_line(@writers[line.writer], line)
+  }
+  claim every writer in @writers { has_only(writer, @given) }
 
 // What a delivery did, for the record. No machine sees these.
 pub type Event =
@@ -85,7 +95,11 @@ pub fn Cluster.add_reader(edit self, patience: Size, service: Service? = none) -
 
 // Gives an idle writer a line to append.
 pub fn Cluster.append(edit self, writer: Size, service: Service, text: Text) {
+  spec line = Line { writer, number: (old @writers)[writer].receipts.size, service, text }
+  claim @given == old @given + [line]
+
   @writers[writer].append(service, text)
+  @given = proof_only(@given + [line])
 }
 
 pub fn Cluster.restart_counter(edit self) { @counter.restart(@layout) }

@@ -4,6 +4,7 @@
 import ./agreement { held, keeps_all }
 import ./cluster { Cluster }
 import ./log { Line, NodeId, Position, Service }
+import ./writer { Receipt }
 
 // A Cluster claims this of each step, and by `steps_add_up` it's true of any run of steps.
 pub spec fn leads_to(earlier: Cluster, later: Cluster) -> Bool {
@@ -107,4 +108,23 @@ pub proof fn readers_find_their_lines(cluster: Cluster, id: Size, position: Posi
     == (held(cluster.nodes, cluster.layout.head(position), position) is some(:entry(entry))
       and entry.line == line
       and (reader.service is none or reader.service == line.service))
+}
+
+// Rule 7. A node holds only lines that a writer was given, with the same service and text.
+pub proof fn lines_keep_their_text(cluster: Cluster, id: NodeId, position: Position) {
+  claim if held(cluster.nodes, id, position) is some(:entry(entry)) {
+    cluster.given.has(entry.line)
+  }
+}
+
+// Rule 7. Once a writer is idle, a whole chain holds each line that it was given.
+pub proof fn no_line_is_dropped(cluster: Cluster, line: Line, rank: Size) {
+  require cluster.given.has(line), rank < cluster.layout.length
+
+  claim line.writer < cluster.writers.size
+  claim if cluster.writers[line.writer].stage is :idle {
+    cluster.writers[line.writer].receipts.get(line.number) is some(Receipt { position, .. })
+      and held(cluster.nodes, cluster.layout.node(position, rank), position) is some(:entry(entry))
+      and entry.line == line
+  }
 }
