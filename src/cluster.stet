@@ -10,7 +10,7 @@ import ./links {
 import ./log { Layout, Line, NodeId, Position, Service, Ticket, Value }
 import ./messages { Address, Message, Packet }
 import ./once { heads_hold_latest_tries, packet_adds_no_twin }
-import ./order { has_line, has_only, numbers_rise }
+import ./order { has_line, has_only, numbers_rise, packet_keeps_order, positions_rise }
 import ./reader { Reader }
 import ./record { gained, gave_up, is_true_loss }
 import ./storage { Node }
@@ -52,6 +52,9 @@ pub type Cluster {
     line.writer < @writers.size and has_line(@writers[line.writer], line)
   }
   claim every writer in @writers { has_only(writer, @given) }
+  // Each of a writer's lines goes to a later position than the one before.
+  claim every writer in @writers { positions_rise(writer) }
+  claim every packet in @in_flight { packet_keeps_order(@writers, packet) }
 
 // What a delivery did, for the record. No machine sees these.
 pub type Event =
@@ -160,6 +163,7 @@ pub fn Cluster.deliver(edit self, index: Size) -> Event? {
 
 fn Cluster.deliver_to_counter(edit self, packet: Packet) -> Event? {
   proved require packet_keeps_links(@nodes, @grants, packet)
+  proved require packet_keeps_order(@writers, packet)
 
   was_serving = @counter.is_serving()
   reply = @counter.answer(packet)
@@ -195,6 +199,7 @@ fn Cluster.deliver_to_writer(edit self, id: Size, packet: Packet) -> Event? {
   proved require packet_agrees(@layout, @nodes, packet)
   proved require packet_adds_no_twin(@layout, @nodes, @writers, packet)
   proved require packet_keeps_links(@nodes, @grants, packet)
+  proved require packet_keeps_order(@writers, packet) and packet.to == :writer(id)
 
   :tried(id, try @writers[id].receive(@layout, packet))
 }

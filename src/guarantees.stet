@@ -128,3 +128,22 @@ pub proof fn no_line_is_dropped(cluster: Cluster, line: Line, rank: Size) {
       and entry.line == line
   }
 }
+
+// Rule 7. Of two lines that a writer was given, the first is at the earlier position.
+pub proof fn lines_keep_their_order(
+  cluster: Cluster,
+  first: Size,
+  second: Size,
+  one: Position,
+  other: Position,
+) {
+  require first < second < cluster.given.size
+
+  claim if held(cluster.nodes, cluster.layout.head(one), one) is some(:entry(earlier))
+      and held(cluster.nodes, cluster.layout.head(other), other) is some(:entry(later))
+      and earlier.line == cluster.given[first]
+      and later.line == cluster.given[second]
+      and earlier.line.writer == later.line.writer {
+    one < other
+  }
+}

@@ -18,7 +18,7 @@ pub type Writer {
   pub readonly id: Size,
   pub readonly stage: Stage = :idle,
   pub readonly receipts: List<Receipt> = [],
-  asks: Size = 0,
+  pub readonly asks: Size = 0,
   timer: ResendTimer = ResendTimer.new(),
 }
   // Its lines carry its id, and are numbered from 0.
