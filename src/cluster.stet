@@ -1,7 +1,7 @@
 // All the machines, and the packets between them. Its methods are the steps that can happen, and
 // the caller chooses their order. A dead machine is one that takes no more steps.
 // Every step keeps the claims below, and guarantees.stet says what follows from them.
-import ./agreement { chains_agree, keeps_all, packet_agrees, reader_agrees, writer_agrees }
+import ./agreement { chains_agree, held, keeps_all, packet_agrees, reader_agrees, writer_agrees }
 import ./counter { Counter }
 import ./links {
   Grant, heads_hold_grants, is_remembered, links_skip_nothing, packet_keeps_links, seals_are_real,
@@ -76,6 +76,11 @@ pub fn Cluster.new(layout: Layout) -> Cluster {
 
 // What each node of a position's chain holds, from head to tail.
 pub fn Cluster.copies(self, position: Position) -> List<Value?> {
+  claim result.size == @layout.length
+  claim every rank, value in result {
+    value == held(@nodes, @layout.node(position, rank), position)
+  }
+
   List.filled_by(
     @layout.length,
     rank => copy @nodes[@layout.node(position, rank)].slots.get(position),

@@ -47,6 +47,17 @@ pub fn Counter.tick(edit self) -> List<Packet> {
 
 // Returns the reply, if there is one. Clients that ask while it's sealing will ask again.
 pub fn Counter.answer(edit self, packet: Packet) -> Message? {
+  // What it tells a reader is what guarantees.stet proves to hide no line.
+  claim if result is some(:last(last)) {
+    @is_serving() and packet.message is :ask_last(service) and last == @last_position(service)
+  }
+
+  // Once it's serving, it turns nobody away.
+  claim if (old self).is_serving() {
+    (result is some(:ticket(_, _))) == (packet.message is :ask_position(_))
+      and (result is some(:last(_))) == (packet.message is :ask_last(_))
+  }
+
   match packet.message {
     :ask_position(ask) if @is_serving() => :ticket(ask, @hand_out(ask.service))
     :ask_last(service) if @is_serving() => :last(@last_position(service))

@@ -31,6 +31,10 @@ pub fn Lookup.request(self, layout: Layout, from: Address) -> Packet {
 }
 
 pub fn Lookup.tick(edit self) {
+  claim if old self is :looking(position, patience) {
+    self == :looking(position, max(patience - 1, 0))
+  }
+
   if self is :looking(position, patience) and patience > 0 {
     self = :looking(position, patience - 1)
   }
@@ -38,6 +42,25 @@ pub fn Lookup.tick(edit self) {
 
 // Returns none if this packet changes nothing.
 pub fn Lookup.after(self, layout: Layout, reply: Packet) -> Progress? {
+  // It gives up on a position's writer exactly when its patience has run out.
+  claim if self is :looking(position, patience)
+      and reply.from == :node(layout.tail(position))
+      and reply.message == :empty(position) {
+    (result is some(:more(:repairing(_)))) == (patience == 0)
+  }
+
+  // Each answer takes a repair one node further, so it needs nothing more of the writer.
+  claim if self is :repairing(write)
+      and reply.from == :node(layout.node(write.position, write.rank))
+      and reply.message is :holds(position, _)
+      and position == write.position {
+    if write.rank + 1 < layout.length {
+      result is some(:more(:repairing(next))) and next.rank == write.rank + 1
+    } else {
+      result is some(:found(_, _))
+    }
+  }
+
   match self {
     :looking(position, patience) => {
       if reply.from != :node(layout.tail(position)) { return none }

@@ -95,6 +95,14 @@ pub fn Reader.tick(edit self, layout: Layout) -> Packet? {
 }
 
 pub fn Reader.receive(edit self, layout: Layout, packet: Packet) {
+  // It takes every step that its lookup offers.
+  claim if old @stage is :reading(lookup, last) and lookup.after(layout, packet) is some(progress) {
+    match progress {
+      :more(next) => @stage == :reading(next, last)
+      :found(position, value) => @seen == old @seen + [Sighting { position, value }]
+    }
+  }
+
   match @stage {
     :asking => if packet.message is :last(some(last)) and last >= @covered {
       @look_up(if @service is none { @covered } else { last }, last)

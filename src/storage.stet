@@ -18,6 +18,12 @@ pub fn Node.new() -> Node { Node {} }
 
 // Returns the reply, or none if the message isn't a request to a storage node.
 pub fn Node.answer(edit self, request: Message) -> Message? {
+  // Junk is never refused, so a hole can always be filled. Nor is an entry of the current epoch.
+  claim if request is :write(position, value)
+      and not (value is :entry(entry) and entry.epoch < old @epoch) {
+    result == :holds(position, (old @slots).get(position) else value)
+  }
+
   match request {
     :write(position, value) => @write(position, value)
     :look(position) => @look(position)

@@ -24,6 +24,8 @@ pub type Writer {
   // Its lines carry its id, and are numbered from 0.
   claim every number, receipt in @receipts { is_numbered(receipt.line, @id, number) }
   claim if @stage is :asking(line) | :writing(line, _) { is_numbered(line, @id, @receipts.size) }
+  // It never forgets or revises a receipt.
+  claim every method { (old @receipts).is_prefix_of(@receipts) }
 
 spec fn is_numbered(line: Line, writer: Int, number: Int) -> Bool {
   line.writer == writer and line.number == number
@@ -49,6 +51,10 @@ pub fn Writer.tick(edit self, layout: Layout) -> Packet? {
 
 // Returns how the try for a position ended, if this packet ended it.
 pub fn Writer.receive(edit self, layout: Layout, packet: Packet) -> Outcome? {
+  // It says that it has won exactly when it keeps a receipt, which is what the proofs are about.
+  claim @receipts
+    == if result is some(:won(receipt)) { old @receipts + [receipt] } else { old @receipts }
+
   match @stage {
     :idle => none
     :asking(line) => {
