@@ -1,5 +1,6 @@
 import ./log { Entry, Line }
 import ./samples { entry }
+import ./workload { Source }
 
 const layout = Layout { chains: 2, length: 3 }
 
@@ -118,4 +119,71 @@ test "links lead back past a restart to a line that was half-written at the time
   cluster.start_writer("api", requests: 4)
   expect cluster.read("api")
     == [entry(3, "api", epoch: 1, link: 1), entry(1, "db"), entry(0, "api")]
+}
+
+type OfThree = Int where 0 <= it <= 2
+type Burst = Int where 1 <= it <= 30
+
+type Step =
+  | append(writer: OfThree, Source)
+  | tick_writer(OfThree)
+  | tick_reader(OfThree)
+  | tick_counter
+  | restart_counter
+  | deliver(u8)
+  | lose(u8)
+  | repeat(u8)
+  | calm(ticks: Burst, writer: OfThree, reader: OfThree)
+
+fn Cluster.take_step(edit self, step: Step) {
+  packets = @in_flight.size
+  match step {
+    :append(writer, source) => if @writers[writer].stage is :idle {
+      @append(writer, source.name, "up")
+    }
+    :tick_writer(id) => @tick_writer(id)
+    :tick_reader(id) => @tick_reader(id)
+    :tick_counter => @tick_counter()
+    :restart_counter => @restart_counter()
+    :deliver(choice) => if packets > 0 { _ = @deliver(Int(choice) % packets) }
+    :lose(choice) => if packets > 0 { @lose(Int(choice) % packets) }
+    :repeat(choice) => if packets > 0 { @repeat(Int(choice) % packets) }
+    :calm(ticks, writer, reader) => @run_calmly(ticks, [writer], [reader])
+  }
+}
+
+fn Cluster.run_calmly(edit self, ticks: Size, writers: [Size], readers: [Size]) {
+  for _ in 0..ticks {
+    @tick_counter()
+    for id in writers { @tick_writer(id) }
+    for id in readers { @tick_reader(id) }
+    _ = @deliver_all()
+  }
+}
+
+// Unlike the simulator, this stalls machines for any time, and kills readers in mid-repair too.
+test "whatever has happened, the living finish once the network is calm" (steps: List<Step>) {
+  var cluster = Cluster.new(layout)
+  for _ in 0..3 { cluster.start_writer("api", requests: 0) }
+  for service in [none, some("api"), none] { _ = cluster.add_reader(patience: 1, service: service) }
+  for step in steps { cluster.take_step(step) }
+
+  // Writers 1 and 2 and reader 2 are dead. The last line goes after any that they left.
+  settling_ticks = 200 + 20 * steps.size
+  cluster.run_calmly(settling_ticks, writers: [0], readers: [0, 1])
+  expect cluster.writers[0].stage is :idle
+  cluster.append(0, "api", "last")
+  cluster.run_calmly(settling_ticks, writers: [0], readers: [0, 1])
+
+  last = cluster.writers[0].receipts.last() else panic("no line was confirmed")
+  expect last.line.text == "last"
+  var lines = List<(Position, Line)>()
+  for position in 0..=last.position {
+    copies = cluster.copies(position)
+    expect copies.all(value => value is not none and value == copies[0])
+    if copies[0] is some(:entry(entry)) { lines.push((position, entry.line)) }
+  }
+
+  expect cluster.readers[0].lines() == lines
+  expect cluster.readers[1].lines() == lines.filter(((_, line)) => line.service == "api")
 }
