@@ -1,4 +1,5 @@
 import ./log { Entry }
+import ./reader { Reader }
 import ./samples { Scenario }
 import ./settings { Settings }
 
@@ -44,4 +45,46 @@ test "it notices a line that nobody submitted, and a live writer that never fini
   _ = run.history.submitted.remove(0)
   _ = run.receipts.pop()
   expect violations(run) == [Violation.unfinished(0), :invented(0)]
+}
+
+test "it notices a line whose text or service isn't what its writer was given" {
+  var run = calm_run()
+  edit given = run.history.submitted[1]
+  if each(true, false) { given.text = "other" } else { given.service = "other" }
+  expect violations(run) == [Violation.invented(1)]
+}
+
+test "it notices a writer's lines out of order" {
+  var run = calm_run()
+  run.copies.swap(1, 2)
+  expect violations(run).has(:out_of_turn(1))
+}
+
+test "it notices a receipt for another line's position" {
+  var run = calm_run()
+  run.receipts[0].position = 1
+  expect violations(run) == [Violation.false_receipt(1)]
+}
+
+test "it notices a service's reader that missed its lines" {
+  var run = calm_run()
+  run.readers.push(Reader.new(9, patience: 0, service: run.history.submitted[0].service))
+  expect violations(run) == [Violation.wrong_lines(9)]
+}
+
+test "a kill excuses only the writer that was killed" {
+  var run = calm_run()
+  _ = run.receipts.pop()
+  run.history.incidents.push((9, :writer_killed(1, 2, 0)))
+  expect violations(run) == [Violation.unfinished(0)]
+  run.history.incidents.push((9, :writer_killed(0, 2, 0)))
+  expect violations(run) == []
+}
+
+// main.tests has the other messages.
+test Violation.message {
+  :misread(7, 30)  => "reader 7 read what isn't at position 30"
+  :invented(30)    => "nobody wrote the line at position 30"
+  :out_of_turn(30) => "the line at position 30 is a repeat, or is out of order"
+  :unfinished(7)   => "writer 7 is alive, and has a line that isn't in the log"
 }
