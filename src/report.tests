@@ -105,3 +105,16 @@ test "the incidents and the log are printed whole, and in order" (scenario: Scen
       }
   }
 }
+
+test "each service's row counts its lines, and the positions read for them" (scenario: Scenario) {
+  run = simulator.run(scenario.settings())
+  var expected = List<Text>()
+  for reader in run.readers {
+    service = reader.service else continue
+    lines = run.lines().count(((_, line)) => line.service == service)
+    positions = Set.of(reader.seen.map(sighting => sighting.position)).size
+    expected.push("{reader.id} {lines} {positions} {service}")
+  }
+
+  expect rows_of(whole_run(run), "Services, by their links") == expected
+}

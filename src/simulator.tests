@@ -17,6 +17,35 @@ test "on a bad network every line still gets in, and the positions that went ast
   expect outcome.copies.count(chain => chain.all(held => held == :junk)) == outcome.copies.size - 24
 }
 
+test "it has as many machines as the settings say" (scenario: Scenario) {
+  settings = scenario.settings()
+  cluster = Simulator.new(settings).cluster
+  expect cluster.layout == Layout { chains: settings.chains, length: settings.chain_length }
+  expect cluster.writers.size == settings.writers
+  expect cluster.readers.count(reader => reader.service is none) == settings.readers
+}
+
+// Were the network milder than it's told to be, every other test would pass more easily.
+test "the network loses and repeats as many packets as the settings say" {
+  traffic = run(Settings { ..no_kills, lines: 400, loss: 30, repeats: 20 }).history.traffic
+  expect 28 <= traffic.lost * 100 / (traffic.lost + traffic.delivered) < 32
+  expect 18 <= traffic.repeated * 100 / traffic.delivered < 22
+}
+
+test "a packet takes --delay ticks, on average" {
+  var simulator = Simulator.new(Settings { ..calm, lines: 200, delay: 8 })
+  var ticks_in_flight = 0
+  while not simulator.is_finished() {
+    ticks_in_flight += simulator.cluster.in_flight.size
+    simulator.tick()
+  }
+
+  // A request, unlike a reply, has its first turn in the tick that sends it, which isn't counted.
+  expect 7 * simulator.history.traffic.delivered
+    < ticks_in_flight
+    < 8 * simulator.history.traffic.delivered
+}
+
 test "a seed repeats its run, and another seed gives another" {
   expect run(Settings { seed: 5 }).history == run(Settings { seed: 5 }).history
   expect run(Settings { seed: 5 }).history != run(Settings { seed: 6 }).history
