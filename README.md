@@ -58,8 +58,8 @@ Node `1.0` is the head of chain 1. `--help` lists the options, and the same ones
     tmp/main --service billing    # only its lines, as its links find them
     tmp/main --lines 300 --writer-kills 60 --counter-kills 60 --loss 20 --patience 0
 
-It exits with 0, or with 1 if the run broke a rule, 2 for a wrong option and 3 if output was lost,
-even to a closed pipe. Each broken rule is also named on standard error.
+It exits with 0, or with 1 if the run broke a rule, 2 for a wrong option and 3 if the report was
+lost, even to a closed pipe. Each broken rule is also named on standard error.
 The whole run is kept in memory: a million lines take about 2 GB and 13 seconds.
 
 ## What's proved
@@ -74,13 +74,40 @@ writers or readers stop, and however often the counter restarts. src/guarantees.
 - No line is stored at two positions. A line is known by its writer and its number.
 - No link skips a line of its service, and the counter never says that a service ends before one of
   its lines. As far as a reader has got, it has found all the lines that it's after and no others.
+- Every stored line is one that its writer was given, with the same service and text. A writer's
+  lines are in the order that it was given them, and once it's idle, they're all in the log.
 
-## What's only tested or checked
-The proofs say that nothing goes wrong, and not that anything gets done. So it's only tested that a
-dead writer blocks nobody: that readers get to the end, and that the other writers finish. The same
-goes for a writer's lines keeping their text and their order, for the simulator, and for what's
-printed, including the list of repairs. The tests use scripted failures, generated settings and a
-run of 100,000 lines. Every run is also checked against all the rules in NOTES.md when it ends.
+These are proved of a single step, by claims on the function that takes it.
+
+- When the simulator delivers a packet, it records a repair exactly if a reader gave a node a value
+  that it lacked, with the right reader, node, position and value. It records a lost position
+  exactly if a writer gave one up, and the head bears out the reason and the winner.
+- A reader starts a repair exactly when it hears that the tail is empty and its patience has run
+  out. No node refuses junk, and each answer takes a repair one node further. A counter that has
+  finished sealing answers every client.
+
+## Where the proofs stop
+- **They don't say that anything gets done.** That a dead writer blocks nobody, so that readers get
+  to the end and the other writers finish, is tested, and checked in every run. So is that a reader
+  lists no line twice.
+- **They end at the simulator's record.** Turning it into the report is only tested, and so are the
+  exit statuses, the totals, and the incidents other than lost positions.
+- **They assume that storage nodes keep what they hold,** that the counter keeps the number of its
+  restarts, and that no packet is forged or damaged. They don't rule out a panic.
+
+## What's checked in every run
+A run ends when all is done, or when it's stuck, which breaks rule 6 of NOTES.md. It's then audited
+against the other rules there. The audit sees the nodes as they ended up, and all that was ever
+read or confirmed. The audit and the check for a stuck run are themselves only tested.
+
+The check catches a run in which no line gets finished, or in which the readers get nowhere once the
+writers are done. It would miss a bug that kept handing out new positions after the last line.
+
+## What's tested
+The tests use scripted failures, generated settings and generated orders of steps. Each table of the
+report is compared with the record, and the recorded kills and restarts with the machines. The
+scripts in test/ run the built program on 100,000 lines, check its incidents, repairs and totals
+against the log that it prints, and take its output away.
 
 ## Where things are
 | In src/ | What it has |
@@ -89,5 +116,5 @@ run of 100,000 lines. Every run is also checked against all the rules in NOTES.m
 | chain_write, lookup, timer | Writing a chain, reading or repairing a position, and sending again |
 | log, messages | Entries, links, chains and packets |
 | cluster | All the machines, and the steps that they can take |
-| agreement, once, links, guarantees | The proofs |
+| agreement, once, links, order, record, guarantees | The proofs |
 | simulator, workload, settings, audit, report, main | The command |
