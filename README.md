@@ -82,8 +82,8 @@ These are proved of a single step, by claims on the function that takes it.
 - When the simulator delivers a packet, it records a repair exactly if a reader gave a node a value
   that it lacked, with the right reader, node, position and value. It records a lost position
   exactly if a writer gave one up, and the head bears out the reason and the winner.
-- A reader starts a repair exactly when it hears that the tail is empty and its patience has run
-  out. No node refuses junk, and each answer takes a repair one node further. A counter that has
+- A reader that hears that the tail is empty starts a repair if its patience has run out. No node
+  refuses junk, and a repair moves on whenever the next node says what it holds. A counter that has
   finished sealing answers every client.
 
 ## Where the proofs stop

@@ -117,9 +117,9 @@ fn Simulator.makes_progress(edit self, ticks: Int) -> Bool {
   @progress() > before
 }
 
-// Grows as the run gets nearer to its end, and can't grow forever. So reading doesn't count until
-// the writers are done, or one that lost every position would keep the readers busy for good. Nor
-// does reading more positions than there are.
+// Grows as the run gets nearer to its end. Reading doesn't count until the writers are done, since
+// one that lost every position would keep the readers busy for good. Nor does reading more
+// positions than there are, since that's going round in circles.
 fn Simulator.progress(self) -> Int {
   lines_done = @history.submitted.size - @busy_writers()
   kills_done = @settings.counter_kills - @counter_kills.size
