@@ -111,6 +111,17 @@ test "a run is stopped if writers lose every position, though the readers keep r
   expect outcome.readers[0].seen.size > 100
 }
 
+test "a run is stopped if a writer goes on taking positions after the last line" {
+  var simulator = Simulator.new(calm)
+  while not simulator.is_finished() { simulator.tick() }
+  simulator.submit_line(0)
+  simulator.dead_writers.add(0)  // It goes on asking, and hears nothing.
+
+  // The readers fill each of its holes, but that brings the end no nearer.
+  while simulator.makes_progress(1000) { expect simulator.history.ticks < 100_000 }
+  expect simulator.run_to_end().is_stuck
+}
+
 test "a run that's only slow isn't stopped, and being suspected doesn't change it" {
   short = Settings { lines: 2, writers: 1, readers: 1, writer_kills: 1, chain_length: 2 }
   settings =
