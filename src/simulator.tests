@@ -122,6 +122,31 @@ test "a run is stopped if a writer goes on taking positions after the last line"
   expect simulator.run_to_end().is_stuck
 }
 
+// Ways in which a writer can be kept from ever finishing. All but the last keep the readers busy.
+type Fault = it_hears_nothing | heads_refuse_entries | counter_stays_down
+type Tick = Int where 0 <= it <= 500
+
+test "a run that can't finish is stopped, whatever keeps it going and whenever that began" (
+  scenario: Scenario,
+  fault: Fault,
+  fault_tick: Tick,
+) {
+  var simulator = Simulator.new(scenario.settings())
+  _ = simulator.makes_progress(fault_tick)
+
+  // If the lines have run out by now, this is one that the run isn't counting on.
+  victim = simulator.cluster.add_writer()
+  simulator.workers.push(Worker { id: victim })
+  simulator.submit_line(victim)
+  match fault {
+    :it_hears_nothing => simulator.dead_writers.add(victim)
+    :heads_refuse_entries => cluster.seal_for_good(edit simulator.cluster)
+    :counter_stays_down => simulator.counter_downtime = 1 << 40
+  }
+
+  expect simulator.run_to_end().is_stuck
+}
+
 test "a run that's only slow isn't stopped, and being suspected doesn't change it" {
   short = Settings { lines: 2, writers: 1, readers: 1, writer_kills: 1, chain_length: 2 }
   settings =
