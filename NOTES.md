@@ -36,7 +36,9 @@
   way. A repair is printed for each reader whose write gave a node a value that it lacked.
 - A run that gets nowhere for 10,000 ticks beyond `--patience` is tried, as a copy, on a perfect
   network. If the copy gets nowhere either, the run is stopped, printed as it stands and counted as
-  breaking rule 6. A run that's only slow is never stopped, however long it takes.
+  breaking rule 6. Once the last line is done, a run that hands out more positions is getting
+  nowhere, and its copy has to finish. A run that's only slow is never stopped, however long it
+  takes.
 - Packets for a dead machine are counted as lost.
 - If a rule was broken and output was lost too, the exit status is 3, and the rule is still named.
 - The lines are made up, for four services: api, auth, billing and db.

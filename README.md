@@ -100,8 +100,8 @@ A run ends when all is done, or when it's stuck, which breaks rule 6 of NOTES.md
 against the other rules there. The audit sees the nodes as they ended up, and all that was ever
 read or confirmed. The audit and the check for a stuck run are themselves only tested.
 
-The check catches a run in which no line gets finished, or in which the readers get nowhere once the
-writers are done. It would miss a bug that kept handing out new positions after the last line.
+The check catches a run in which no line gets finished. Once the writers are done, it catches one in
+which the readers get nowhere, or in which new positions keep being handed out.
 
 ## What's tested
 The tests use scripted failures, generated settings and generated orders of steps. Each table of the

@@ -15,7 +15,7 @@ pub type Violation =
 
 pub fn Violation.message(self) -> Text {
   match self {
-    :stuck => "the run was stopped, since it gets no further even on a perfect network"
+    :stuck => "the run was stopped, since it doesn't finish even on a perfect network"
     :blocked(reader, position) => "reader {reader} is still waiting at position {position}"
     :unsettled(position) => "the nodes don't all hold the same thing at position {position}"
     :misread(reader, position) => "reader {reader} read what isn't at position {position}"

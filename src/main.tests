@@ -81,7 +81,7 @@ test "it exits with 1 if the run got stuck, and says where" with scenarios {
     outcome = run_command("")
     expect outcome.exit_code == 1
     expect outcome.stderr == """
-      sharedlog: the run was stopped, since it gets no further even on a perfect network
+      sharedlog: the run was stopped, since it doesn't finish even on a perfect network
       sharedlog: reader 0 is still waiting at position 3
       sharedlog: reader 1 is still waiting at position 3
       sharedlog: the nodes don't all hold the same thing at position 3

@@ -106,25 +106,25 @@ fn Simulator.run_to_end(take self) -> Run {
   @into_run()
 }
 
-// Runs for this many ticks or to the end, and returns whether it got anywhere.
+// Runs for this many ticks or to the end, and returns whether it got anywhere. It didn't if new
+// positions were handed out after the last line, since the readers could chase those for good.
 fn Simulator.makes_progress(edit self, ticks: Int) -> Bool {
-  before = @progress()
+  (before, was_writing, positions) = (@progress(), @is_writing(), @first_fresh)
   for _ in 0..ticks {
     if @is_finished() { return true }
     @tick()
   }
 
-  @progress() > before
+  @progress() > before and (was_writing or @first_fresh == positions)
 }
 
 // Grows as the run gets nearer to its end. Reading doesn't count until the writers are done, since
 // one that lost every position would keep the readers busy for good. Nor does reading more
 // positions than there are, since that's going round in circles.
 fn Simulator.progress(self) -> Int {
-  lines_done = @history.submitted.size - @busy_writers()
-  kills_done = @settings.counter_kills - @counter_kills.size
-  if lines_done < @settings.lines { return lines_done + kills_done }
-  lines_done + kills_done + @cluster.readers.sum(reader => min(reader.seen.size, @first_fresh))
+  done = @lines_done() + @settings.counter_kills - @counter_kills.size
+  if @is_writing() { return done }
+  done + @cluster.readers.sum(reader => min(reader.seen.size, @first_fresh))
 }
 
 // No time limit could tell a stuck run from an unlucky one, since at --loss 99 a good run takes
@@ -133,7 +133,14 @@ fn Simulator.progress(self) -> Int {
 fn Simulator.is_stuck(self) -> Bool {
   var trial = copy self
   trial.settings = Settings { ..@settings, delay: 1, loss: 0, repeats: 0 }
-  not trial.makes_progress(@ticks_to_progress())
+  trial.tick()  // A good run may have late requests in flight, and they take their positions now.
+
+  // After the last line it has to get to the end, since positions might be handed out at any time.
+  while trial.makes_progress(trial.ticks_to_progress()) {
+    if trial.is_writing() or trial.is_finished() { return false }
+  }
+
+  true
 }
 
 // More than a perfect network needs, from any state. That may take a restart of the counter, a few
@@ -147,6 +154,10 @@ fn Simulator.ticks_to_progress(self) -> Int {
 fn Simulator.busy_writers(self) -> Int {
   @workers.count(worker => @cluster.writers[worker.id].stage is not :idle)
 }
+
+fn Simulator.lines_done(self) -> Int { @history.submitted.size - @busy_writers() }
+
+fn Simulator.is_writing(self) -> Bool { @lines_done() < @settings.lines }
 
 fn Simulator.lines_left(self) -> Int { @settings.lines - @history.submitted.size }
 

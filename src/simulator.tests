@@ -118,8 +118,17 @@ test "a run is stopped if a writer goes on taking positions after the last line"
   simulator.dead_writers.add(0)  // It goes on asking, and hears nothing.
 
   // The readers fill each of its holes, but that brings the end no nearer.
-  while simulator.makes_progress(1000) { expect simulator.history.ticks < 100_000 }
+  expect not simulator.makes_progress(1000)
   expect simulator.run_to_end().is_stuck
+}
+
+test "it's stuck even if it takes none for a while, and the readers have plenty to read" {
+  var simulator = Simulator.new(Settings { ..calm, lines: 400, writers: 400 })
+  while simulator.is_writing() or simulator.cluster.readers[0].seen.is_empty() { simulator.tick() }
+  simulator.submit_line(0)
+  simulator.dead_writers.add(0)
+  simulator.counter_downtime = 2 * simulator.ticks_to_progress()
+  expect simulator.is_stuck()
 }
 
 // Ways in which a writer can be kept from ever finishing. All but the last keep the readers busy.
@@ -165,6 +174,13 @@ test "a good run never looks stuck, wherever it's tried" (scenario: Scenario) {
     expect not simulator.is_stuck()
     _ = simulator.makes_progress(1 + Sim.below(100))
   }
+}
+
+test "nor does one whose requests for positions arrive after the last line" {
+  var simulator = Simulator.new(Settings { ..no_kills, lines: 2, chain_length: 1, delay: 500 })
+  while simulator.is_writing() { simulator.tick() }
+  expect simulator.cluster.in_flight.any(packet => packet.message is :ask_position(_))
+  expect not simulator.is_stuck()
 }
 
 test "nor does one whose counter repeats a long stretch of positions that are now junk" {
