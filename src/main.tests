@@ -42,9 +42,19 @@ test "options that make no sense are refused" with scenarios {
   })
 }
 
+test "--help prints the options, and runs nothing" with scenarios {
+  with_tool(() => {
+    outcome = run_command(each("--help", "-h"))
+    expect outcome.exit_code == 0 and outcome.stderr == ""
+    expect outcome.stdout.starts_with("usage: sharedlog [options]\nSimulates a shared log ")
+    expect outcome.stdout.contains("\n  --seed N           the same seed and options give the ")
+    expect outcome.stdout.ends_with("\n  -h, --help\n")
+  })
+}
+
 test "it exits with 3 if its output is lost" with scenarios {
   with_tool(() => {
-    tool = start_command(each("", "--service api"))
+    tool = start_command(each("", "--service api", "--help"))
     tool.close_output()
     expect tool.wait_for_exit(10s) == 3
     expect tool.stderr() == lost_output

@@ -21,4 +21,6 @@ expect_lost
 if [ -w /dev/full ]; then
   run > /dev/full
   expect_lost
+  run --help > /dev/full
+  expect_lost
 fi
