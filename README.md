@@ -58,7 +58,7 @@ Node `1.0` is the head of chain 1. `--help` lists the options, and the same ones
     tmp/main --service billing    # only its lines, as its links find them
     tmp/main --lines 300 --writer-kills 60 --counter-kills 60 --loss 20 --patience 0
 
-It exits with 0, or with 1 if the run broke a rule, 2 for a wrong option and 3 if the report was
+It exits with 0, or with 1 if the run broke a rule, 2 for a wrong option and 3 if its output was
 lost, even to a closed pipe. Each broken rule is also named on standard error.
 The whole run is kept in memory: a million lines take about 2 GB and 13 seconds.
 

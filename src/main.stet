@@ -10,7 +10,16 @@ import ./simulator { Run }
 import ./workload { Source }
 
 fn main() -> u8 {
-  options = cli.read<Settings>("sharedlog") catch e { return cli.report(e) }
+  // `cli.read` would print the help itself, and choose the exit status if that was lost.
+  arguments = Env.args()
+  options = cli.parse<Settings>("sharedlog", arguments.map(argument => argument[..])) catch e {
+    if e.reason is :help {
+      return print(e.help.map(line => "{line}\n").join(""), status: 0)
+    }
+
+    return io.report(2, "sharedlog: {e} (see --help)")
+  }
+
   print_and_audit(simulator.run(options), options.service)
 }
 
@@ -28,8 +37,11 @@ fn print_and_audit(run: Run, service: Source?) -> u8 {
     none => report.whole_run(run) + "Broken rules: {violations.size}.\n"
   }
 
-  // Unlike a buffered print, this leaves the exit status to us when a pipe is closed.
-  io.write_stdout(output) catch e { return io.report(3, "sharedlog: output was lost: {e}") }
+  print(output, status: if violations.is_empty() { 0 } else { 1 })
+}
 
-  if violations.is_empty() { 0 } else { 1 }
+// Returns `status`, or 3 if the output was lost.
+fn print(output: Str, status: u8) -> u8 {
+  io.write_stdout(output) catch e { return io.report(3, "sharedlog: output was lost: {e}") }
+  status
 }
