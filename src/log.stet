@@ -32,6 +32,9 @@ pub data NodeId { chain: Size, rank: Size }
 pub data Layout { chains: Count, length: Count }
 
 pub fn Layout.node(self, position: Position, rank: Size) -> NodeId {
+  // The other claims find a chain through this function, and would hold if its nodes were all one.
+  claim result.rank == rank and result.chain == position % @chains
+
   NodeId { chain: position % @chains, rank }
 }
 

@@ -25,6 +25,20 @@ test "it has as many machines as the settings say" (scenario: Scenario) {
   expect cluster.readers.count(reader => reader.service is none) == settings.readers
 }
 
+// The audit finds a position's nodes as the machines do, so this looks at the nodes themselves.
+test "each position ends up on every node of its own chain, and on no other" (scenario: Scenario) {
+  settings = Settings { ..scenario.settings(), chains: each(1, 7), chain_length: each(1, 6) }
+  var simulator = Simulator.new(settings)
+  while not simulator.is_finished() { simulator.tick() }
+
+  expect simulator.cluster.nodes.size == settings.chains * settings.chain_length
+  for position in 0..simulator.cluster.counter.next {
+    for id, node in simulator.cluster.nodes {
+      expect node.slots.has(position) == (id.chain == position % settings.chains)
+    }
+  }
+}
+
 // Were the network milder than it's told to be, every other test would pass more easily.
 test "the network loses and repeats as many packets as the settings say" {
   traffic = run(Settings { ..no_kills, lines: 400, loss: 30, repeats: 20 }).history.traffic
