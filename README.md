@@ -73,8 +73,9 @@ writers or readers stop, and however often the counter restarts. src/guarantees.
 - No two writers are told that they won the same position, and whoever reads a position that a
   writer won finds that writer's line.
 - No line is stored at two positions. A line is known by its writer and its number.
-- No link skips a line of its service, and the counter never says that a service ends before one of
-  its lines. As far as a reader has got, it has found all the lines that it's after and no others.
+- Every link leads backward, and skips no line of its service. The counter never says that a service
+  ends before one of its lines.
+- As far as a reader has got, it has found all the lines that it's after and no others.
 - Every stored line is one that its writer was given, with the same service and text. A writer's
   lines are in the order that it was given them, and once it's idle, they're all in the log.
 

@@ -40,6 +40,7 @@ pub type Cluster {
   claim every packet in @in_flight { packet_adds_no_twin(@layout, @nodes, @writers, packet) }
   // Every entry was made from a ticket, and no ticket's link skips another that could be used.
   claim links_skip_nothing(@layout, @nodes, @grants)
+  claim every grant in @grants { log.leads_back(grant.ticket.link, grant.ticket.position) }
   claim heads_hold_grants(@layout, @nodes, @grants)
   claim seals_are_real(@layout, @nodes, @counter)
   claim every grant in @grants { is_remembered(@counter, grant) }

@@ -88,6 +88,13 @@ pub proof fn links_skip_no_line(cluster: Cluster, earlier: Position, later: Posi
   }
 }
 
+// Rule 5. Every link leads to an earlier position, so that following them comes to an end.
+pub proof fn links_lead_back(cluster: Cluster, id: NodeId, position: Position) {
+  claim if held(cluster.nodes, id, position) is some(:entry(entry)) and entry.link is some(target) {
+    target < position
+  }
+}
+
 // Rule 5. The counter never tells a reader to stop short of a line that it's after.
 pub proof fn counter_hides_no_line(cluster: Cluster, service: Service?, position: Position) {
   require cluster.counter.is_serving()

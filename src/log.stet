@@ -18,6 +18,8 @@ pub spec fn is_at_or_before(position: Position, link: Link) -> Bool {
   link is some(target) and position <= target
 }
 
+pub spec fn leads_back(link: Link, from: Position) -> Bool { not is_at_or_before(from, link) }
+
 // The counter's permission to try for a position.
 pub data Ticket { position: Position, epoch: Epoch, link: Link }
 
