@@ -75,7 +75,8 @@ writers or readers stop, and however often the counter restarts. src/guarantees.
 - No line is stored at two positions. A line is known by its writer and its number.
 - Every link leads backward, and skips no line of its service. The counter never says that a service
   ends before one of its lines.
-- As far as a reader has got, it has found all the lines that it's after and no others.
+- As far as a reader has got, it has found all the lines that it's after and no others. It reads no
+  position twice, and lists each line once, in the log's order.
 - Every stored line is one that its writer was given, with the same service and text. A writer's
   lines are in the order that it was given them, and once it's idle, they're all in the log.
 
@@ -90,8 +91,7 @@ These are proved of a single step, by claims on the function that takes it.
 
 ## Where the proofs stop
 - **They don't say that anything gets done.** That a dead writer blocks nobody, so that readers get
-  to the end and the other writers finish, is tested, and checked in every run. So is that a reader
-  lists no line twice.
+  to the end and the other writers finish, is tested, and checked in every run.
 - **They end at the simulator's record.** Turning it into the report is only tested, and so are the
   exit statuses, the totals, and the incidents other than lost positions.
 - **They assume that storage nodes keep what they hold,** that the counter keeps the number of its
@@ -118,5 +118,5 @@ against the log that it prints, and take its output away.
 | chain_write, lookup, timer | Writing a chain, reading or repairing a position, and sending again |
 | log, messages | Entries, links, chains and packets |
 | cluster | All the machines, and the steps that they can take |
-| agreement, once, links, order, record, guarantees | The proofs |
+| agreement, once, links, rounds, order, record, guarantees | The proofs |
 | simulator, workload, settings, audit, report, main | The command |

@@ -13,6 +13,7 @@ import ./once { heads_hold_latest_tries, packet_adds_no_twin }
 import ./order { has_line, has_only, numbers_rise, packet_keeps_order, positions_rise }
 import ./reader { Reader }
 import ./record { gained, gave_up, is_true_loss }
+import ./rounds { never_turns_back }
 import ./storage { Node }
 import ./writer { Outcome, Writer }
 
@@ -46,6 +47,8 @@ pub type Cluster {
   claim every grant in @grants { is_remembered(@counter, grant) }
   claim every writer in @writers { writer_has_grant(@grants, writer) }
   claim every packet in @in_flight { packet_keeps_links(@nodes, @grants, packet) }
+  // No reader reads a position twice.
+  claim every reader in @readers { never_turns_back(reader) }
   // The writers have exactly the lines that they were given.
   claim every method except [append] { @given == old @given }
   claim numbers_rise(@given)

@@ -4,6 +4,7 @@
 import ./agreement { held, keeps_all }
 import ./cluster { Cluster }
 import ./log { Line, NodeId, Position, Service }
+import ./reader { has_no_repeats }
 import ./writer { Receipt }
 
 // A Cluster claims this of each step, and by `steps_add_up` it's true of any run of steps.
@@ -115,6 +116,15 @@ pub proof fn readers_find_their_lines(cluster: Cluster, id: Size, position: Posi
     == (held(cluster.nodes, cluster.layout.head(position), position) is some(:entry(entry))
       and entry.line == line
       and (reader.service is none or reader.service == line.service))
+}
+
+// Rule 5. A reader reads no position twice, and lists each of its lines once, in the log's order.
+pub proof fn readers_repeat_nothing(cluster: Cluster, id: Size) {
+  require id < cluster.readers.size
+
+  spec reader = cluster.readers[id]
+  claim has_no_repeats(reader.seen)
+  claim every at in 1..reader.lines().size { reader.lines()[at - 1].0 < reader.lines()[at].0 }
 }
 
 // Rule 7. A node holds only lines that a writer was given, with the same service and text.

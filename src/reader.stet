@@ -42,6 +42,10 @@ pub spec fn accounts_for(seen: [Sighting], service: Service?, position: Position
   any sighting in seen { settles(sighting, service, position) }
 }
 
+pub spec fn has_no_repeats(seen: [Sighting]) -> Bool {
+  seen.all_distinct(sighting => sighting.position)
+}
+
 // A round that has got to `at` has accounted for all that's behind it.
 spec fn is_on_course(seen: [Sighting], service: Service?, at: Position, last: Position) -> Bool {
   every position: Position {
@@ -72,15 +76,26 @@ pub fn Reader.lines(self) -> List<(Position, Line)> {
   }
 
   claim every at in 1..result.size { result[at - 1].0 <= result[at].0 }
+  claim if has_no_repeats(@seen) {
+    every at in 1..result.size { result[at - 1].0 < result[at].0 }
+  }
 
   var lines = List<(Position, Line)>()
-  for sighting in @seen {
+  for at, sighting in @seen {
+    invariant every (position, _) in lines {
+      any earlier in 0..at { @seen[earlier].position == position }
+    }
+
+    invariant if has_no_repeats(@seen) { lines.all_distinct(((position, _)) => position) }
+
     if sighting.value is :entry(entry) and @wants(entry.line) {
       lines.push((sighting.position, entry.line))
     }
   }
 
+  spec unsorted = lines
   lines.sort_by_int(((position, _)) => position)
+  proof permutation_distinct(lines, unsorted, ((position, _)) => position)
   lines
 }
 
