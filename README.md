@@ -83,8 +83,8 @@ writers or readers stop, and however often the counter restarts. src/guarantees.
 These are proved of a single step, by claims on the function that takes it.
 
 - When the simulator delivers a packet, it records a repair exactly if a reader gave a node a value
-  that it lacked, with the right reader, node, position and value. It records a lost position
-  exactly if a writer gave one up, and the head bears out the reason and the winner.
+  that it lacked, with the right reader, node, position and value. It records a lost position,
+  once, exactly if a writer gave one up, and the head bears out the reason and the winner.
 - A reader that hears that the tail is empty starts a repair if its patience has run out. No node
   refuses junk, and a repair moves on whenever the next node says what it holds. A counter that has
   finished sealing answers every client.

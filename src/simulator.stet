@@ -274,8 +274,10 @@ fn Simulator.carry(edit self, index: Size) {
       and before.in_flight[index].from == :reader(repair.reader)
       and gained(before.nodes, @cluster.nodes, repair.node, repair.position) == repair.value)
 
-  // Each position that a writer gives up is recorded as lost, and each recorded loss is true.
+  // Each position that a writer gives up is recorded as lost, once, and each recorded loss is true.
   claim incidents.is_prefix_of(@history.incidents)
+  claim every (tick, _) in @history.incidents[incidents.size..] { tick == @history.ticks }
+  claim @history.incidents.size <= incidents.size + 1
   claim every id, writer in @cluster.writers {
     if gave_up(before.writers[id], writer) {
       @history.incidents.get(incidents.size) is some((_, :lost(loser, _, _))) and loser == id
