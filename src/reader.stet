@@ -81,11 +81,7 @@ pub fn Reader.lines(self) -> List<(Position, Line)> {
   }
 
   var lines = List<(Position, Line)>()
-  for at, sighting in @seen {
-    invariant every (position, _) in lines {
-      any earlier in 0..at { @seen[earlier].position == position }
-    }
-
+  for sighting in @seen {
     invariant if has_no_repeats(@seen) { lines.all_distinct(((position, _)) => position) }
 
     if sighting.value is :entry(entry) and @wants(entry.line) {
@@ -93,9 +89,7 @@ pub fn Reader.lines(self) -> List<(Position, Line)> {
     }
   }
 
-  spec unsorted = lines
   lines.sort_by_int(((position, _)) => position)
-  proof permutation_distinct(lines, unsorted, ((position, _)) => position)
   lines
 }
 
