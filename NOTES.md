@@ -2,9 +2,11 @@
 
 ## Open questions about the spec
 - **May the first holder of a repeated position still win it?** Here it can't. If it could, the
-  backward links that the restarted counter hands out would skip its line. So a restarted counter
-  seals the head of every chain first, and a sealed head refuses entries with older tickets. Rules 1
-  to 3 don't depend on the seal.
+  backward links that the restarted counter hands out would skip its line, and a writer's lines
+  could be out of order. So a restarted counter seals the head of every chain first, and a sealed
+  head refuses entries with older tickets. Rules 1 to 3 don't depend on the seal.
+- **Does a killed counter remember anything?** Here it keeps the number of its restarts, which the
+  seal needs. If it could lose that too, it would have to learn it from the heads.
 - **Do storage nodes fail?** The spec kills only writers and the counter, so they don't, and chains
   are never rearranged.
 
@@ -39,6 +41,8 @@
   breaking rule 6. Once the last line is done, a run that hands out more positions is getting
   nowhere, and its copy has to finish. A run that's only slow is never stopped, however long it
   takes.
-- Packets for a dead machine are counted as lost.
+- Packets for a dead machine are counted as lost. A repeated packet may be repeated again, so at
+  `--repeats 99` each one can arrive a hundred times.
+- `--writer-kills` can't be more than `--lines`, even when it's left at its default of 4.
 - If a rule was broken and output was lost too, the exit status is 3, and the rule is still named.
 - The lines are made up, for four services: api, auth, billing and db.

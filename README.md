@@ -60,7 +60,11 @@ Node `1.0` is the head of chain 1. `--help` lists the options, and the same ones
 
 It exits with 0, or with 1 if the run broke a rule, 2 for a wrong option and 3 if its output was
 lost, even to a closed pipe. Each broken rule is also named on standard error.
-The whole run is kept in memory: a million lines take about 2 GB and 13 seconds.
+
+The whole run is kept in memory: a million lines take about 2 GB and 13 seconds. A run that seems
+stuck is copied, which can briefly double that, and running out of memory exits with 102. Each tick
+visits every machine and packet, so extreme options are slow: `--delay 10000` takes minutes, and
+20,000 writers with a line each take about 20 seconds.
 
 ## What's proved
 These hold for any number of machines, whichever packets are lost, repeated or late, whichever
@@ -92,6 +96,8 @@ These are proved of a single step, by claims on the function that takes it.
 ## Where the proofs stop
 - **They don't say that anything gets done.** That a dead writer blocks nobody, so that readers get
   to the end and the other writers finish, is tested, and checked in every run.
+- **They don't say that links save any reading.** A link to the position just before would satisfy
+  them. That it leads to its service's previous position is only tested.
 - **They end at the simulator's record.** Turning it into the report is only tested, and so are the
   exit statuses, the totals, and the incidents other than lost positions.
 - **They assume that storage nodes keep what they hold,** that the counter keeps the number of its
