@@ -72,8 +72,8 @@ writers or readers stop, and however often the counter restarts. src/guarantees.
 
 - A position that has been read never changes, and all readers read the same thing there.
 - No node holds anything but what the head of the chain holds, and by the time that a position has
-  been read, the whole chain holds it. A chain's nodes are all different, and position p is on
-  chain p mod the number of chains.
+  been read, the whole chain holds it. By a claim in src/log.stet, a chain's nodes are all
+  different, and position p is on chain p mod the number of chains.
 - No two writers are told that they won the same position, and whoever reads a position that a
   writer won finds that writer's line.
 - No line is stored at two positions. A line is known by its writer and its number.
