@@ -1,14 +1,7 @@
 # Notes
 
 ## Open questions about the spec
-- **May the first holder of a repeated position still win it?** Here it can't. If it could, the
-  backward links that the restarted counter hands out would skip its line, and a writer's lines
-  could be out of order. So a restarted counter seals the head of every chain first, and a sealed
-  head refuses entries with older tickets. Rules 1 to 3 don't depend on the seal.
-- **Does a killed counter remember anything?** Here it keeps the number of its restarts, which the
-  seal needs. If it could lose that too, it would have to learn it from the heads.
-- **Do storage nodes fail?** The spec kills only writers and the counter, so they don't, and chains
-  are never rearranged.
+None.
 
 ## Rules that must always hold
 1. A position that has been read, as an entry or as junk, never changes, and every reader reads the
@@ -22,9 +15,19 @@
 6. A dead writer blocks nobody: readers get to the end of the log, and the other writers finish.
 7. The log has only lines that writers were given, with the same service and text, and a writer's
    lines are there in the order that it was given them.
+8. A script's step moves only the writer, reader or counter that it's about, and a down node answers
+   nothing and gains nothing.
+9. With every node up and the counter serving, no step waits, whichever writers are paused or dead.
+
+Rules 1 to 5 and 7 hold whatever the script. Rule 9 is what rule 6 asks of one, and what a script
+leaves unfinished breaks no rule.
 
 ## Other rules
 - Position p is on chain p mod the number of chains, and no node is in two chains.
+- Storage nodes keep what they hold, and chains are never rearranged. Only a script takes one down.
+- A restarted counter seals the head of every chain, and a sealed head refuses entries with older
+  tickets. So the first holder of a repeated position can't win it. If it could, links would skip
+  its line, and a writer's lines could be out of order. Rules 1 to 3 don't depend on the seal.
 - The counter keeps only the number of its restarts. It resumes after the last position that any
   head holds, and answers nobody until every head is sealed.
 - A restarted counter doesn't know whose lines came before it, so each service's first link points
@@ -32,8 +35,8 @@
   back one position at a time. A quiet service is therefore slower to read after a restart.
 - A writer that loses a position asks for another. A ticket that's lost or sent twice leaves a hole,
   which becomes junk like any other.
-- A killed writer stays dead, and a new one takes its place. Its line is in the log if it reached
-  the head in time, and is lost if not. Nobody sends it again.
+- A killed writer stays dead, and without a script a new one takes its place. Its line is in the log
+  if it reached the head in time, and is lost if not. Nobody sends it again.
 - A reader can't tell a slow writer from a dead one, so it repairs after `--patience` ticks either
   way. A repair is printed for each reader whose write gave a node a value that it lacked.
 - A run that gets nowhere for 10,000 ticks beyond `--patience` is tried, as a copy, on a perfect
@@ -45,4 +48,16 @@
   `--repeats 99` each one can arrive a hundred times.
 - `--writer-kills` can't be more than `--lines`, even when it's left at its default of 4.
 - If a rule was broken and output was lost too, the exit status is 3, and the rule is still named.
-- The lines are made up, for four services: api, auth, billing and db.
+- Without a script, the lines are made up, for four services: api, auth, billing and db.
+
+## Other rules for scripts
+- Any option but `--chains` and `--chain-length` is refused beside `--script`, even at its default.
+- Words are separated, and lines trimmed, by ASCII white space, so a step or a comment may be
+  indented. CR LF and a byte-order mark are accepted. A step that isn't UTF-8 is malformed.
+- A control character in TEXT, even a tab, is printed as U+FFFD, as in any of the tables.
+- Names are case-sensitive, and a service may be called `counter`. An idle writer may be killed.
+- A `begin` that has to wait before its pause loses the pause, since `resume` goes on to the end.
+- `up` wakes nobody. A `restart` of a counter that's still sealing begins again, with every head.
+- A repair that gave no node a value has no row.
+- A step that neither ends nor waits is stopped, and counted as breaking rule 9. The later steps are
+  left out. A broken rule names a reader by its number, counting the script's reads from 0.
