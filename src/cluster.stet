@@ -91,6 +91,13 @@ pub fn Cluster.copies(self, position: Position) -> List<Value?> {
   )
 }
 
+// No node holds anything at or after this position.
+pub fn Cluster.end(self) -> Position {
+  var end = 0
+  for _, node in @nodes { end = max(end, node.end) }
+  end
+}
+
 // Returns its id.
 pub fn Cluster.add_writer(edit self) -> Size {
   id = @writers.size

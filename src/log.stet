@@ -30,6 +30,8 @@ pub type Value = entry(Entry) | junk
 // A storage node. The one with rank 0 is the head of its chain.
 pub data NodeId { chain: Size, rank: Size }
 
+pub fn NodeId.name(self) -> Text { "{@chain}.{@rank}" }
+
 // Neighboring positions go to different chains, so that no node sees every line.
 pub data Layout { chains: Count, length: Count }
 

@@ -73,7 +73,7 @@ fn repairs(run: Run) -> Text {
   var rows = List<List<Text>>()
   for _, steps in run.history.repairs.group_by(repair => (repair.position, repair.reader)) {
     first = steps[0]
-    nodes = steps.map(step => "{step.node.chain}.{step.node.rank}").join(" ")
+    nodes = steps.map(step => step.node.name()).join(" ")
     rows.push(["{first.tick}", "{first.position}", "{first.reader}", what_was_done(first), nodes])
   }
 

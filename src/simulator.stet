@@ -46,6 +46,16 @@ pub data Run {
   is_stuck: Bool,  // it was stopped, since it would never have finished
 }
 
+pub fn Run.of(take cluster: Cluster, take history: History, is_stuck: Bool) -> Run {
+  Run {
+    is_stuck,
+    copies: List.filled_by(cluster.end(), position => cluster.copies(position)),
+    receipts: cluster.writers.flat_map(writer => copy writer.receipts),
+    readers: cluster.readers,
+    history,
+  }
+}
+
 // What the position's tail holds.
 pub fn Run.value_at(self, position: Position) -> read Value? {
   try (try @copies.get(position)).last()
@@ -327,13 +337,6 @@ fn Simulator.note(edit self, incident: Incident) {
 }
 
 fn Simulator.into_run(take self) -> Run {
-  var end = 0
-  for _, node in @cluster.nodes { end = max(end, node.end) }
-  Run {
-    is_stuck: not @is_finished(),
-    copies: List.filled_by(end, position => @cluster.copies(position)),
-    receipts: @cluster.writers.flat_map(writer => copy writer.receipts),
-    readers: @cluster.readers,
-    history: @history,
-  }
+  is_stuck = not @is_finished()
+  Run.of(@cluster, @history, is_stuck)
 }

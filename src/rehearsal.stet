@@ -1,0 +1,177 @@
+// Runs a cluster by a script. Each step lets one machine run by itself, until it has done what was
+// asked or has to wait. A paused, waiting or dead machine is one that gets no ticks.
+import ./cluster { Cluster, Event }
+import ./log { Layout, Line, NodeId, Position, Service }
+import ./messages { Address }
+import ./network
+import ./script { Mistake, Step }
+import ./simulator { History, Incident, Repair, Run }
+
+pub type Happening =
+  | won(writer: Size, Position)
+  | paused(writer: Size, Position)
+  | waits(machine: Address, other: Address)
+  | incident(Incident)
+  | repaired(List<Repair>)                 // all that a reader wrote at one position
+  | finished(reader: Size, end: Position)  // no node held anything at or after `end`
+
+pub data Transcript {
+  happenings: List<(Size, Happening)>,  // each with its step's line number
+  writers: List<Text>,                  // their names, by id
+  run: Run,                             // its history has only the submitted lines
+}
+
+pub type Rehearsal {
+  cluster: Cluster,
+  // How many lines of the script it has taken.
+  pub readonly line_number: Size = 0,
+  writer_ids: Map<Text, Size> = Map(),
+  dead_writers: Set<Size> = Set(),
+  down: Set<NodeId> = Set(),
+  // No position from here on has been handed out in any epoch.
+  first_fresh: Position = 0,
+  submitted: List<Line> = [],
+  happenings: List<(Size, Happening)> = [],
+  is_stuck: Bool = false,
+}
+
+pub fn Rehearsal.new(layout: Layout) -> Rehearsal { Rehearsal { cluster: Cluster.new(layout) } }
+
+// Fails if the line is malformed, or its step doesn't fit.
+pub fn Rehearsal.take_line(edit self, line: [u8]) {
+  if @is_stuck { return }
+  @line_number += 1
+  if script.parse(line) is some(step) { @take_step(step) }
+}
+
+pub fn Rehearsal.into_transcript(take self) -> Transcript {
+  Transcript {
+    happenings: @happenings,
+    writers: @writer_ids.keys(),
+    run: Run.of(@cluster, History { submitted: @submitted }, @is_stuck),
+  }
+}
+
+fn Rehearsal.take_step(edit self, step: Step) {
+  match step {
+    :append(name, service, text, pause_at) => {
+      length = @cluster.layout.length
+      if pause_at is some(count) and count >= length {
+        fail Mistake { message: "N has to be less than the chain's length, which is {length}" }
+      }
+
+      if not @writer_ids.has(name) { @writer_ids[name] = @cluster.add_writer() }
+      id = @live_writer(name)
+      if not @is_idle(id) { fail Mistake { message: "writer {name} is busy" } }
+      @submitted.push(Line {
+        writer: id,
+        number: @cluster.writers[id].receipts.size,
+        service,
+        text,
+      })
+
+      @cluster.append(id, service, text)
+      @run(:writer(id), pause_at)
+    }
+    :resume(name) => {
+      id = @live_writer(name)
+      if @is_idle(id) {
+        fail Mistake { message: "writer {name} has nothing to resume" }
+      }
+
+      @run(:writer(id))
+    }
+    :kill(name) => @dead_writers.add(@live_writer(name))
+    :restart => {
+      @cluster.restart_counter()
+      @run(:counter)
+    }
+    :resume_counter => {
+      if @cluster.counter.is_serving() {
+        fail Mistake { message: "the counter has nothing to resume" }
+      }
+
+      @run(:counter)
+    }
+    :down(id) => {
+      if @is_down(id) { fail Mistake { message: "node {id.name()} is already down" } }
+      @down.add(id)
+    }
+    :up(id) => {
+      if not @is_down(id) { fail Mistake { message: "node {id.name()} is already up" } }
+      @down.swap_remove(id)
+    }
+    :read(service) => @run(:reader(@cluster.add_reader(patience: 0, service: service)))
+  }
+}
+
+fn Rehearsal.live_writer(self, name: Str) -> Size {
+  id = @writer_ids.get(name) else fail Mistake { message: "there's no writer {name}" }
+  if @dead_writers.has(id) { fail Mistake { message: "writer {name} is dead" } }
+  id
+}
+
+fn Rehearsal.is_idle(self, writer: Size) -> Bool { @cluster.writers[writer].stage is :idle }
+
+fn Rehearsal.is_down(self, id: NodeId) -> Bool {
+  if not @cluster.nodes.has(id) { fail Mistake { message: "there's no node {id.name()}" } }
+  @down.has(id)
+}
+
+// Gives this machine ticks until it's done, pauses or waits.
+fn Rehearsal.run(edit self, machine: Address, pause_at: Size? = none) {
+  for _ in 0..@ticks_to_finish() {
+    exchange = network.tick(edit @cluster, @down, machine)
+    for event in exchange.events { @record(event) }
+    if exchange.waits_for is some(other) { return @note(:waits(machine, other)) }
+
+    match machine {
+      :writer(id) => match @cluster.writers[id].stage {
+        :idle => return
+        :writing(_, write) if write.rank == pause_at => return @note(:paused(id, write.position))
+        else => {}
+      }
+      :reader(id) => if @cluster.readers[id].stage is :asking {
+        return @note(:finished(id, @cluster.end()))
+      }
+      :counter | :node(_) => if @cluster.counter.is_serving() { return }
+    }
+  }
+
+  @is_stuck = true
+}
+
+// More than any step needs. A machine may wait to send again, and then takes a tick for each
+// request. A reader may repair every position, and a writer may lose one before it wins another.
+fn Rehearsal.ticks_to_finish(self) -> Int {
+  100 + (@first_fresh + 2) * (@cluster.layout.length + 1)
+}
+
+fn Rehearsal.record(edit self, event: Event) {
+  match event {
+    :granted(ticket) => {
+      if ticket.position < @first_fresh { @note(:incident(:repeated(ticket.position))) }
+      @first_fresh = max(@first_fresh, ticket.position + 1)
+    }
+    :resumed(position) => @note(:incident(:counter_resumed(position)))
+    :stored(:reader(reader), node, position, value) =>
+      @note_repair(Repair { tick: @line_number, reader, node, position, value })
+    :stored(_, _, _, _) => {}
+    :tried(writer, :won(receipt)) => @note(:won(writer, receipt.position))
+    :tried(writer, :lost(position, loss)) => @note(:incident(:lost(writer, position, loss)))
+  }
+}
+
+// A read ends by waiting or finishing, so a repair that was noted last is this reader's.
+fn Rehearsal.note_repair(edit self, write: Repair) {
+  if edit @happenings.last() is some((_, :repaired(writes)))
+      and writes[0].position == write.position {
+    writes.push(write)
+  } else {
+    @note(:repaired([write]))
+  }
+}
+
+fn Rehearsal.note(edit self, take happening: Happening) {
+  @happenings.push((@line_number, happening))
+}

@@ -1,0 +1,97 @@
+import ./log { Value }
+
+const layout = Layout { chains: 3, length: 3 }
+
+fn Rehearsal.take_lines(edit self, script: Str) {
+  for line in script.split(';') { @take_line(line) }
+}
+
+// The script's lines are separated by semicolons.
+pub fn rehearse(script: Str, chains: Layout = layout) -> Transcript {
+  var rehearsal = Rehearsal.new(chains)
+  rehearsal.take_lines(script)
+  rehearsal.into_transcript()
+}
+
+// What the script's last line did.
+fn last_step(script: Str) -> List<Happening> {
+  rehearse(script).happenings
+    .filter(((line, _)) => line == script.count(";") + 1)
+    .map(((_, happening)) => copy happening)
+}
+
+fn node(chain: Size, rank: Size) -> Address { :node(NodeId { chain, rank }) }
+
+test last_step {
+  "append a s x;;# skipped;append a s y"     => [:won(0, 1)]
+  "append a s x;begin b 2 s y"               => [:paused(1, 1)]
+  "begin a 2 s x;resume a"                   => [:won(0, 0)]
+  "begin a 0 s x;kill a"                     => []
+  "down 0.1;begin a 1 s x"                   => [:paused(0, 0)]
+  "down 0.1;begin a 2 s x"                   => [:waits(:writer(0), node(0, 1))]
+  "down 0.1;begin a 2 s x;resume a"          => [:waits(:writer(0), node(0, 1))]
+  "down 0.1;begin a 2 s x;up 0.1"            => []
+  "down 0.1;begin a 2 s x;up 0.1;resume a"   => [:won(0, 0)]
+  "begin a 0 s x;read;resume a"              => [:incident(:lost(0, 0, :to_junk)), :won(0, 1)]
+  "append a s x;down 0.1;restart"            => [:incident(:counter_resumed(1))]
+  "down 2.0;down 1.0;restart"                => [:waits(:counter, node(1, 0))]
+  "down 1.0;restart;up 1.0;read"             => [:waits(:reader(0), :counter)]
+  "down 1.0;restart;down 0.0;resume counter" => [:waits(:counter, node(1, 0))]
+  "down 1.0;restart;down 0.0;restart"        => [:waits(:counter, node(0, 0))]
+  "down 1.0;restart;up 1.0;resume counter"   => [:incident(:counter_resumed(0))]
+  "read"                                     => [:finished(0, 0)]
+  "read;append a s x;down 0.0;down 0.1;read" => [:finished(1, 1)]
+  "begin a 1 s x;down 0.1;read"              => [:waits(:reader(0), node(0, 1))]
+}
+
+test "a reader's writes at each position make one repair" {
+  var repairs = List<(Position, Bool, List<Text>)>()
+  for happening in last_step("begin a 1 s x;begin b 0 s y;down 1.1;read") {
+    :repaired(writes) = happening else continue
+    nodes = writes.map(write => write.node.name())
+    repairs.push((writes[0].position, writes[0].value == Value.junk, nodes))
+  }
+
+  expect repairs == [(0, false, ["0.1", "0.2"]), (1, true, ["1.0"])]
+}
+
+test "a step that doesn't fit is refused" {
+  (script, message) = each(
+    ("begin a 3 s x", "N has to be less than the chain's length, which is 3"),
+    ("begin a 0 s x;append a s y", "writer a is busy"),
+    ("down 0.0;append a s x;up 0.0;begin a 0 s y", "writer a is busy"),
+    ("append a s x;resume a", "writer a has nothing to resume"),
+    ("restart;resume counter", "the counter has nothing to resume"),
+    ("append a s x;resume A", "there's no writer A"),
+    ("kill a", "there's no writer a"),
+    ("append a s x;kill a;append a s y", "writer a is dead"),
+    ("begin a 0 s x;kill a;resume a", "writer a is dead"),
+    ("append a s x;kill a;kill a", "writer a is dead"),
+    ("down 3.0", "there's no node 3.0"),
+    ("up 0.3", "there's no node 0.3"),
+    ("down 1.2;down 1.2", "node 1.2 is already down"),
+    ("up 1.2", "node 1.2 is already up"),
+  )
+  var rehearsal = Rehearsal.new(layout)
+  expect rehearsal.take_lines(script) fails Mistake { message }
+  expect rehearsal.line_number == script.count(";") + 1
+}
+
+// The machines keep rule 9, so this has to break it for them.
+pub fn rehearse_with_heads_that_refuse(script: Str) -> Transcript {
+  var rehearsal = Rehearsal.new(layout)
+  cluster.seal_for_good(edit rehearsal.cluster)
+  rehearsal.take_lines(script)
+  rehearsal.into_transcript()
+}
+
+test "a step that would never end is stopped, and is the last" {
+  transcript = rehearse_with_heads_that_refuse("append a s x;read")
+  expect transcript.run.is_stuck and transcript.happenings.all(((line, _)) => line == 1)
+}
+
+test "the longest steps aren't stopped" {
+  holes = List.filled_by(60, id => "begin w{id} 0 s x;").join("")
+  transcript = rehearse("{holes}read;resume w0", Layout { chains: 1, length: 150 })
+  expect not transcript.run.is_stuck and transcript.happenings.last() == (62, :won(0, 60))
+}
