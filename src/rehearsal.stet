@@ -3,6 +3,7 @@
 import ./cluster { Cluster, Event }
 import ./log { Layout, Line, NodeId, Position, Service }
 import ./messages { Address }
+import ./names { Names }
 import ./network
 import ./script { Mistake, Step }
 import ./simulator { History, Incident, Repair, Run }
@@ -17,8 +18,8 @@ pub type Happening =
 
 pub data Transcript {
   happenings: List<(Size, Happening)>,  // each with its step's line number
-  writers: List<Text>,                  // their names, by id
-  run: Run,                             // its history has only the submitted lines
+  names: Names,
+  run: Run,  // its history has only the submitted lines
 }
 
 pub type Rehearsal {
@@ -47,7 +48,7 @@ pub fn Rehearsal.take_line(edit self, line: [u8]) {
 pub fn Rehearsal.into_transcript(take self) -> Transcript {
   Transcript {
     happenings: @happenings,
-    writers: @writer_ids.keys(),
+    names: :given(@writer_ids.keys()),
     run: Run.of(@cluster, History { submitted: @submitted }, @is_stuck),
   }
 }

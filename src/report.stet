@@ -1,6 +1,9 @@
 // Turns a run's record into text.
 import unicode { Align }
 import ./log { Position, Service }
+import ./messages { Address }
+import ./names { Names }
+import ./rehearsal { Happening, Transcript }
 import ./simulator { Incident, Repair, Run }
 import ./writer { Loss }
 
@@ -16,6 +19,10 @@ pub fn one_service(run: Run, service: Service) -> Text {
   unicode.format_table(rows, [Align.right])
 }
 
+pub fn scripted_run(transcript: Transcript) -> Text {
+  "{steps(transcript)}\n{positions(transcript.run, transcript.names)}\n"
+}
+
 // A titled table, whose first `number_columns` columns are aligned right.
 fn section(title: Str, header: List<Text>, number_columns: Size, rows: List<List<Text>>) -> Text {
   if rows.is_empty() { return "{title}: none\n" }
@@ -28,38 +35,76 @@ fn incidents(run: Run) -> Text {
   section("Incidents", ["tick", "what"], 1, rows)
 }
 
-fn describe(incident: Incident) -> Text {
+fn steps(transcript: Transcript) -> Text {
+  var rows = List<List<Text>>()
+  for (step, happening) in transcript.happenings {
+    for what in narrate(happening, transcript) { rows.push(["{step}", what]) }
+  }
+
+  section("Steps", ["step", "what"], 1, rows)
+}
+
+fn narrate(happening: Happening, transcript: Transcript) -> List<Text> {
+  names = transcript.names
+  match happening {
+    :won(writer, position) => ["writer {names.writer(writer)} wins position {position}"]
+    :paused(writer, position) => ["writer {names.writer(writer)} pauses at position {position}"]
+    :waits(machine, other) => ["{who(machine, names)} waits for {who(other, names)}"]
+    :incident(incident) => [describe(incident, names)]
+    :repaired(writes) => {
+      first = writes[0]
+      ["position {first.position}: {what_was_done(first, names)} on {nodes_written(writes)}"]
+    }
+    :finished(id, _) => {
+      reader = transcript.run.readers[id]
+      reader.lines().map(((position, line)) => "found {position} {line.service} {line.text}")
+        + ["positions read: {reader.seen.size}"]
+    }
+  }
+}
+
+fn who(machine: Address, names: Names) -> Text {
+  match machine {
+    :counter => "the counter"
+    :node(id) => "node {id.name()}"
+    :writer(id) => "writer {names.writer(id)}"
+    :reader(_) => "the reader"
+  }
+}
+
+fn describe(incident: Incident, names: Names = :numbers) -> Text {
   match incident {
     :writer_killed(writer, position, rank) => {
       nodes = rank.with_noun("node", "nodes")
-      "writer {writer} is killed, with position {position} confirmed by {nodes}"
+      "writer {names.writer(writer)} is killed, with position {position} confirmed by {nodes}"
     }
     :counter_killed => "the counter is killed"
     :counter_resumed(position) => "the counter has sealed the heads, and resumes at {position}"
     :repeated(position) => "the counter hands out position {position} again"
-    :lost(writer, position, loss) => "writer {writer} loses position {position} to {winner(loss)}"
+    :lost(writer, position, loss) =>
+      "writer {names.writer(writer)} loses position {position} to {winner(loss, names)}"
   }
 }
 
-fn winner(loss: Loss) -> Text {
+fn winner(loss: Loss, names: Names) -> Text {
   match loss {
     :to_junk => "junk"
-    :to_writer(writer) => "writer {writer}"
+    :to_writer(writer) => "writer {names.writer(writer)}"
     :to_seal => "the seal"
   }
 }
 
-fn positions(run: Run) -> Text {
-  rows = List.filled_by(run.copies.size, position => position_row(run, position))
+fn positions(run: Run, names: Names = :numbers) -> Text {
+  rows = List.filled_by(run.copies.size, position => position_row(run, position, names))
   section("Log", ["position", "link", "writer", "service", "line"], 3, rows)
 }
 
-fn position_row(run: Run, position: Position) -> List<Text> {
+fn position_row(run: Run, position: Position, names: Names) -> List<Text> {
   match run.value_at(position) {
     some(:entry(entry)) => [
       "{position}",
       if entry.link is some(link) { "{link}" } else { "-" },
-      "{entry.line.writer}",
+      names.writer(entry.line.writer),
       entry.line.service,
       entry.line.text,
     ]
@@ -71,18 +116,20 @@ fn position_row(run: Run, position: Position) -> List<Text> {
 // One row for all that a reader wrote at a position, with the tick of its first write.
 fn repairs(run: Run) -> Text {
   var rows = List<List<Text>>()
-  for _, steps in run.history.repairs.group_by(repair => (repair.position, repair.reader)) {
-    first = steps[0]
-    nodes = steps.map(step => step.node.name()).join(" ")
+  for _, writes in run.history.repairs.group_by(repair => (repair.position, repair.reader)) {
+    first = writes[0]
+    nodes = nodes_written(writes)
     rows.push(["{first.tick}", "{first.position}", "{first.reader}", what_was_done(first), nodes])
   }
 
   section("Repairs", ["tick", "position", "reader", "what", "nodes written"], 3, rows)
 }
 
-fn what_was_done(repair: Repair) -> Text {
+fn nodes_written(writes: [Repair]) -> Text { writes.map(write => write.node.name()).join(" ") }
+
+fn what_was_done(repair: Repair, names: Names = :numbers) -> Text {
   match repair.value {
-    :entry(entry) => "completed writer {entry.line.writer}'s entry"
+    :entry(entry) => "completed writer {names.writer(entry.line.writer)}'s entry"
     :junk => if repair.node.rank == 0 { "filled with junk" } else { "completed the junk" }
   }
 }

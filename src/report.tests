@@ -118,3 +118,35 @@ test "each service's row counts its lines, and the positions read for them" (sce
 
   expect rows_of(whole_run(run), "Services, by their links") == expected
 }
+
+test "a script's steps and log call the writers by their names" {
+  script = "begin ann 0 api a;restart;begin bob 1 db b  c;resume ann;down 2.0;append cy db d;read"
+  expect scripted_run(rehearsal.rehearse(script)) == """
+    Steps
+    step  what
+       1  writer ann pauses at position 0
+       2  the counter has sealed the heads, and resumes at 0
+       3  the counter hands out position 0 again
+       3  writer bob pauses at position 0
+       4  writer ann loses position 0 to writer bob
+       4  writer ann wins position 1
+       6  writer cy waits for node 2.0
+       7  position 0: completed writer bob's entry on 0.1 0.2
+       7  the reader waits for node 2.0
+
+    Log
+    position  link  writer  service  line
+           0     -     bob  db       b  c
+           1     -     ann  api      a
+
+
+    """
+}
+
+test "a finished read lists its lines in the log's order, though it found them backward" {
+  text = scripted_run(rehearsal.rehearse("append a s x;append a t y;append a s z\t!;read s"))
+  expect rows_of(text, "Steps")[3..]
+    == ["4 found 0 s x", "4 found 2 s z\u{fffd}!", "4 positions read: 2"]
+}
+
+expect scripted_run(rehearsal.rehearse("down 0.0")) == "Steps: none\n\nLog: none\n\n"
