@@ -1,5 +1,8 @@
 // Checks a run against the rules, using only its record and none of the machines' logic.
 import ./log { Line, Position, Value }
+import ./names { Names }
+import ./reader { Reader }
+import ./rehearsal { Transcript }
 import ./simulator { Run }
 
 pub type Violation =
@@ -13,7 +16,7 @@ pub type Violation =
   | wrong_lines(reader: Size)
   | unfinished(writer: Size)
 
-pub fn Violation.message(self) -> Text {
+pub fn Violation.message(self, names: Names = :numbers) -> Text {
   match self {
     :stuck => "the run was stopped, since it doesn't finish even on a perfect network"
     :blocked(reader, position) => "reader {reader} is still waiting at position {position}"
@@ -23,7 +26,8 @@ pub fn Violation.message(self) -> Text {
     :invented(position) => "nobody wrote the line at position {position}"
     :out_of_turn(position) => "the line at position {position} is a repeat, or is out of order"
     :wrong_lines(reader) => "reader {reader} didn't find exactly the lines that it was after"
-    :unfinished(writer) => "writer {writer} is alive, and has a line that isn't in the log"
+    :unfinished(writer) =>
+      "writer {names.writer(writer)} is alive, and has a line that isn't in the log"
   }
 }
 
@@ -38,27 +42,82 @@ pub fn violations(run: Run) -> List<Violation> {
     if copies.any(held => held is none or held != copies[0]) { found.push(:unsettled(position)) }
   }
 
-  found + check_readers(run) + check_receipts(run) + check_lines(run)
-}
-
-fn check_readers(run: Run) -> List<Violation> {
-  var found = List<Violation>()
   lines = run.lines()
   for reader in run.readers {
-    for sighting in reader.seen {
-      if run.value_at(sighting.position) != sighting.value {
-        found.push(:misread(reader.id, sighting.position))
-      }
-    }
-
+    found.append(check_sightings(run, reader))
     wanted = lines.filter(((_, line)) => reader.service is none or reader.service == line.service)
     if reader.lines() != wanted { found.push(:wrong_lines(reader.id)) }
+  }
+
+  var killed = Set<Size>()
+  for (_, incident) in run.history.incidents {
+    if incident is :writer_killed(writer, _, _) { killed.add(writer) }
+  }
+
+  found + check_receipts(run, killed) + check_lines(run, lines)
+}
+
+// A script may leave chains half-written, and writers and readers partway. So a line counts as in
+// the log once it's at a head.
+pub fn script_violations(transcript: Transcript) -> List<Violation> {
+  run = transcript.run
+  var found = List<Violation>(), lines = List<(Position, Line)>()
+  if run.is_stuck { found.push(:stuck) }
+  for position, copies in run.copies {
+    filled = copies.count(held => held is not none)
+    if copies[..filled].any(held => held is none or held != copies[0]) {
+      found.push(:unsettled(position))
+    }
+
+    if copies[0] is some(:entry(entry)) { lines.push((position, entry.line)) }
+  }
+
+  for reader in run.readers { found.append(check_sightings(run, reader)) }
+
+  var held_up = Set<Size>()
+  for (_, happening) in transcript.happenings {
+    if happening is :paused(writer, _) | :waits(:writer(writer), _) { held_up.add(writer) }
+    if happening is :won(writer, _) { held_up.swap_remove(writer) }
+  }
+
+  found + check_reads(transcript, lines) + check_receipts(run, held_up) + check_lines(run, lines)
+}
+
+// A read that finished has to have found its lines as far as the log went then, even any that only
+// got there later.
+fn check_reads(transcript: Transcript, lines: [(Position, Line)]) -> List<Violation> {
+  var found = List<Violation>()
+  by_service = lines.group_by(((_, line)) => copy line.service)
+  for (_, happening) in transcript.happenings {
+    :finished(id, end) = happening else continue
+    reader = transcript.run.readers[id]
+    wanted: [(Position, Line)] = if reader.service is some(service) {
+      by_service.get(service) else []
+    } else {
+      lines
+    }
+
+    if reader.lines() != wanted[..wanted.partition_point(((position, _)) => position < end)] {
+      found.push(:wrong_lines(id))
+    }
   }
 
   found
 }
 
-fn check_receipts(run: Run) -> List<Violation> {
+fn check_sightings(run: Run, reader: Reader) -> List<Violation> {
+  var found = List<Violation>()
+  for sighting in reader.seen {
+    if run.value_at(sighting.position) != sighting.value {
+      found.push(:misread(reader.id, sighting.position))
+    }
+  }
+
+  found
+}
+
+// The `excused` writers needn't have finished.
+fn check_receipts(run: Run, excused: Set<Size>) -> List<Violation> {
   var found = List<Violation>()
   var confirmed = Set<(Size, Size)>()
   for receipt in run.receipts {
@@ -68,13 +127,8 @@ fn check_receipts(run: Run) -> List<Violation> {
     }
   }
 
-  var killed = Set<Size>()
-  for (_, incident) in run.history.incidents {
-    if incident is :writer_killed(writer, _, _) { killed.add(writer) }
-  }
-
   for line in run.history.submitted {
-    if not confirmed.has((line.writer, line.number)) and not killed.has(line.writer) {
+    if not confirmed.has((line.writer, line.number)) and not excused.has(line.writer) {
       found.push(:unfinished(line.writer))
     }
   }
@@ -83,11 +137,11 @@ fn check_receipts(run: Run) -> List<Violation> {
 }
 
 // Each writer's lines have to be ones that it was given, and to count up from 0.
-fn check_lines(run: Run) -> List<Violation> {
+fn check_lines(run: Run, lines: [(Position, Line)]) -> List<Violation> {
   var found = List<Violation>()
   submitted = Set.of(run.history.submitted)
   var next_numbers = Map<Size, Int>()
-  for (position, line) in run.lines() {
+  for (position, line) in lines {
     if not submitted.has(line) { found.push(:invented(position)) }
     edit next = next_numbers.get_or_insert(line.writer, 0)
     if line.number == next { next += 1 } else { found.push(:out_of_turn(position)) }

@@ -1,5 +1,4 @@
 import ./log { Entry }
-import ./reader { Reader }
 import ./samples { Scenario }
 import ./settings { Settings }
 
@@ -87,4 +86,70 @@ test Violation.message {
   :invented(30)    => "nobody wrote the line at position 30"
   :out_of_turn(30) => "the line at position 30 is a repeat, or is out of order"
   :unfinished(7)   => "writer 7 is alive, and has a line that isn't in the log"
+}
+
+expect Violation.unfinished(1).message(:given(["ann", "bob"]))
+  == "writer bob is alive, and has a line that isn't in the log"
+
+// Readers 0 and 1 finish when the log ends at 2, and reader 2 waits after reading 0 to 2. Position
+// 3 is only at its head, and position 4 is empty. Writers c, d and e are paused, dead and waiting.
+fn incident() -> Transcript {
+  rehearsal.rehearse(
+    "append a s 0;begin b 1 t 1;read;read s;resume b;append a s 2;begin c 1 s 3;begin d 0 s 4;kill d;"
+      + "down 0.1;read;append a t 5;append e s 6"
+  )
+}
+
+test "what a script leaves unfinished breaks no rule" { expect script_violations(incident()) == [] }
+
+test "in a script, it notices a node that holds what the one before it doesn't" {
+  var transcript = incident()
+  (position, rank, value) = each((3, 1, Value.junk), (4, 1, Value.junk), (4, 2, Value.junk))
+  transcript.run.copies[position][rank] = value
+  expect script_violations(transcript) == [Violation.unsettled(position)]
+}
+
+test "it notices a copy that skipped a node" {
+  var transcript = incident()
+  transcript.run.copies[3].swap(1, 0)
+  transcript.run.copies[5][1] = none
+  expect script_violations(transcript) == [Violation.unsettled(3), :unsettled(5)]
+}
+
+test "it notices what a waiting reader misread, and a false receipt" {
+  var transcript = incident()
+  for edit held in transcript.run.copies[2] { held = :junk }
+  expect script_violations(transcript)
+    == [Violation.misread(2, 2), :false_receipt(2), :out_of_turn(5)]
+}
+
+test "it notices a read that stopped short of a line, even one that's only at a head" {
+  var transcript = incident()
+  (reader, end) = each((0, 3), (1, 3))
+  transcript.happenings.push((99, :finished(reader, end)))
+  expect script_violations(transcript) == [Violation.wrong_lines(reader)]
+
+  transcript = incident()
+  transcript.happenings.push((99, :finished(2, 3)))
+  expect script_violations(transcript) == []
+  transcript.happenings.push((99, :finished(2, 4)))
+  expect script_violations(transcript) == [Violation.wrong_lines(2)]
+}
+
+test "it notices a half-written line that nobody gave, or that's there twice" {
+  var transcript = incident()
+  transcript.run.copies[4] = copy transcript.run.copies[3]
+  transcript.run.history.submitted.retain(line => line.text != "3")
+  expect script_violations(transcript) == [Violation.invented(3), :invented(4), :out_of_turn(4)]
+}
+
+test "a pause excuses a writer only until it has won" {
+  var transcript = incident()
+  transcript.run.receipts.retain(receipt => receipt.line.text != "1")
+  expect script_violations(transcript) == [Violation.unfinished(1)]
+}
+
+test "a step that had to be stopped breaks a rule" {
+  expect script_violations(rehearsal.rehearse_with_heads_that_refuse("append a s x"))
+    == [Violation.stuck, :unfinished(0)]
 }
