@@ -1,5 +1,5 @@
 // These tests run the real main on a simulated machine.
-import server/scenarios { CommandResult, run_command, start_command }
+import server/scenarios { CommandResult, run_command, start_command, write_file }
 
 const seed_2: [u8] = embed "../test/seed-2.out"
 const lost_output = "sharedlog: output was lost: \"standard output\": it's closed\n"
@@ -107,5 +107,301 @@ test "lost output doesn't hide a broken rule" with scenarios {
     tool.close_output()
     expect tool.wait_for_exit(10s) == 3
     expect tool.stderr() == broken_rules + lost_output
+  })
+}
+
+const night: [u8] = embed "../test/night.txt"
+const night_report: [u8] = embed "../test/night.out"
+
+test "it rehearses a script from a file" with scenarios {
+  with_tool(() => {
+    write_file("night.txt", night)
+    expect run_command(each("--script night.txt", "--script=night.txt"))
+      == CommandResult { stdout: night_report.utf8_lossy() }
+  })
+}
+
+fn expect_report(script: Str, report: Str, options: Str = "") {
+  with_tool(() => {
+    expect run_command("--script - {options}", input: script) == CommandResult { stdout: report }
+  })
+}
+
+test "a reader overtakes two slow writers" with scenarios {
+  script = """
+    begin ann 0 api slow one
+    begin bob 2 api slow two
+    read api
+    resume ann
+    resume bob
+    read
+
+    """
+  report = """
+    Steps
+    step  what
+       1  writer ann pauses at position 0
+       2  writer bob pauses at position 1
+       3  position 1: completed writer bob's entry on 1.2
+       3  position 0: filled with junk on 0.0 0.1 0.2
+       3  found 1 api slow two
+       3  positions read: 2
+       4  writer ann loses position 0 to junk
+       4  writer ann wins position 2
+       5  writer bob wins position 1
+       6  found 1 api slow two
+       6  found 2 api slow one
+       6  positions read: 3
+
+    Log
+    position  link  writer  service  line
+           0                (junk)
+           1     0     bob  api      slow two
+           2     1     ann  api      slow one
+
+    Broken rules: 0.
+
+    """
+  expect_report(script, report)
+}
+
+test "a restarted counter repeats the positions of paused writers" with scenarios {
+  script = """
+    append ann db first
+    begin bob 0 api second
+    begin cy 0 api third
+    restart
+    append dee mail fourth
+    resume bob
+    resume cy
+    read api
+
+    """
+  report = """
+    Steps
+    step  what
+       1  writer ann wins position 0
+       2  writer bob pauses at position 1
+       3  writer cy pauses at position 2
+       4  the counter has sealed the heads, and resumes at 1
+       5  the counter hands out position 1 again
+       5  writer dee wins position 1
+       6  writer bob loses position 1 to writer dee
+       6  the counter hands out position 2 again
+       6  writer bob wins position 2
+       7  writer cy loses position 2 to writer bob
+       7  writer cy wins position 3
+       8  found 2 api second
+       8  found 3 api third
+       8  positions read: 3
+
+    Log
+    position  link  writer  service  line
+           0     -     ann  db       first
+           1     0     dee  mail     fourth
+           2     0     bob  api      second
+           3     2      cy  api      third
+
+    Broken rules: 0.
+
+    """
+  expect_report(script, report, "--chains 2 --chain-length 2")
+}
+
+test "nodes go down in the middle of repairs" with scenarios {
+  script = """
+    append ann api one
+    begin bob 0 api two
+    down 0.0
+    down 1.1
+    read
+    append cy db three
+    append dee db four
+    up 1.1
+    read
+    up 0.0
+    down 2.2
+    read db
+
+    """
+  report = """
+    Steps
+    step  what
+       1  writer ann wins position 0
+       2  writer bob pauses at position 1
+       5  position 1: filled with junk on 1.0
+       5  the reader waits for node 1.1
+       6  writer cy wins position 2
+       7  writer dee waits for node 0.0
+       9  position 1: completed the junk on 1.1 1.2
+       9  the reader waits for node 0.0
+      12  position 3: filled with junk on 0.0 0.1 0.2
+      12  the reader waits for node 2.2
+
+    Log
+    position  link  writer  service  line
+           0     -     ann  api      one
+           1                (junk)
+           2     -      cy  db       three
+           3                (junk)
+
+    Broken rules: 0.
+
+    """
+  expect_report(script, report)
+}
+
+test "everyone waits for a counter that's still sealing" with scenarios {
+  script = """
+    begin ann 0 api one
+    begin bob 0 api two
+    down 1.0
+    down 2.0
+    restart
+    append cy db three
+    read
+    resume ann
+    up 1.0
+    resume bob
+    resume counter
+    up 2.0
+    resume counter
+    resume ann
+    resume cy
+
+    """
+  report = """
+    Steps
+    step  what
+       1  writer ann pauses at position 0
+       2  writer bob pauses at position 1
+       5  the counter waits for node 1.0
+       6  writer cy waits for the counter
+       7  the reader waits for the counter
+       8  writer ann loses position 0 to the seal
+       8  writer ann waits for the counter
+      10  writer bob wins position 1
+      11  the counter waits for node 2.0
+      13  the counter has sealed the heads, and resumes at 2
+      14  writer ann wins position 2
+      15  writer cy wins position 3
+
+    Log
+    position  link  writer  service       line
+           0                (unfinished)
+           1     0     bob  api           two
+           2     1     ann  api           one
+           3     1      cy  db            three
+
+    Broken rules: 0.
+
+    """
+  expect_report(script, report)
+}
+
+test "a script may leave positions unfinished" with scenarios {
+  script = """
+    begin ann 1 api one
+    append bob api two
+    down 2.2
+    append bob db three
+
+    """
+  report = """
+    Steps
+    step  what
+       1  writer ann pauses at position 0
+       2  writer bob wins position 1
+       4  writer bob waits for node 2.2
+
+    Log
+    position  link  writer  service       line
+           0                (unfinished)
+           1     0     bob  api           two
+           2                (unfinished)
+
+    Broken rules: 0.
+
+    """
+  expect_report(script, report)
+}
+
+test "an empty script has an empty report" with scenarios {
+  expect_report(each("", "\n# Nothing yet.\n"), "Steps: none\n\nLog: none\n\nBroken rules: 0.\n")
+}
+
+test "a script may have a byte-order mark, CR LF and no last newline" with scenarios {
+  script = "\u{feff}" + night.utf8_lossy().trim().replace("\n", "\r\n")
+  expect_report(script, night_report.utf8_lossy())
+}
+
+test "the first step that's malformed or doesn't fit is named, and there's no report"
+    with scenarios {
+  (input, message) = each(
+    (
+      "append ann api one\n# Bob is still busy with his first line.\nbegin bob 1 api two\n"
+        + "append bob api three\nnonsense\n",
+      "line 4: writer bob is busy",
+    ),
+    ("read\n\nrestart now\nkill bob\n", "line 3: expected nothing more, but found \"now\""),
+  )
+  with_tool(() => {
+    expect run_command("--script -", input: input)
+      == CommandResult { exit_code: 2, stderr: "sharedlog: {message}\n" }
+  })
+}
+
+test "no other option may go with a script, even at its default" with scenarios {
+  (option, value) = each(
+    ("--seed", " 1"),
+    ("--seed", "=1"),
+    ("--lines", " 2"),
+    ("--writers", " 4"),
+    ("--readers", " 2"),
+    ("--writer-kills", " 30"),
+    ("--counter-kills", " 1"),
+    ("--patience", " 0"),
+    ("--delay", " 2"),
+    ("--loss", " 3"),
+    ("--repeats", " 2"),
+    ("--service", " api"),
+  )
+  arguments = each("--script - {option}{value}", "{option}{value} --script -")
+  stderr = "sharedlog: {option} can't go with --script (see --help)\n"
+  with_tool(() => {
+    expect run_command(arguments, input: "append ann api one\n")
+      == CommandResult { exit_code: 2, stderr }
+  })
+}
+
+test "a script that can't be read is named" with scenarios {
+  stderr = "sharedlog: can't read the script: \"night.txt\": no such file or folder\n"
+  with_tool(() => {
+    expect run_command("--script night.txt") == CommandResult { exit_code: 2, stderr }
+  })
+}
+
+test "it exits with 3 if a script's report is lost" with scenarios {
+  with_tool(() => {
+    write_file("night.txt", night)
+    tool = start_command("--script night.txt")
+    tool.close_output()
+    expect tool.wait_for_exit(10s) == 3
+    expect tool.stderr() == lost_output
+  })
+}
+
+fn main_with_a_spoiled_script() -> u8 {
+  var transcript = rehearsal.rehearse("append ann api one") catch _ { return 2 }
+  transcript.run.receipts.clear()
+  print_and_audit_script(transcript)
+}
+
+test "it exits with 1 if a script's run broke a rule, and still prints it" with scenarios {
+  scenarios.run(main_with_a_spoiled_script, autostart: false, () => {
+    outcome = run_command("")
+    expect outcome.exit_code == 1 and outcome.stdout.ends_with(" one\n\nBroken rules: 1.\n")
+    expect outcome.stderr
+      == "sharedlog: writer ann is alive, and has a line that isn't in the log\n"
   })
 }

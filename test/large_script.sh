@@ -1,0 +1,27 @@
+#!/bin/sh
+# Runs the built program on long scripts, from a file and from a pipe.
+set -eu
+
+# Each of 100,000 lines has a writer of its own, and one of 1,000 services.
+awk 'BEGIN {
+  for (n = 0; n < 100000; n++) print "append w" n, "s" n % 1000, "line", n
+  print "read"
+  for (n = 0; n < 1000; n++) print "read s" n
+}' > script
+timeout 60 "$PROGRAM" --script script > report
+grep -qx 'Broken rules: 0\.' report
+grep -qx '100001  positions read: 100000' report
+test "$(grep -c 'positions read: 100$' report)" = 1000
+awk '$1 == "append" { print NR - 1, $3, $4, $5 }' script > given
+awk '$1 == 100001 && $2 == "found" { print $3, $4, $5, $6 }' report > found
+cmp given found
+
+# Every other writer dies before it writes, the rest die at the head, and one read repairs them all.
+awk 'BEGIN {
+  for (n = 0; n < 100000; n++) print "begin w" n, n % 2, "api line", n "\nkill w" n
+  print "restart\nread api"
+}' | timeout 60 "$PROGRAM" --script - > report
+grep -qx 'Broken rules: 0\.' report
+test "$(grep -c 'filled with junk on' report)" = 50000
+test "$(grep -c 'completed writer' report)" = 50000
+test "$(grep -c ' found ' report)" = 50000
