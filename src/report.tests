@@ -52,10 +52,10 @@ test "a stuck run's unfinished position isn't called junk, nor its line lost" {
 }
 
 // The rows below a section's header, with one space between words.
-fn rows_of(report: Str, title: Str) -> List<Text> {
+pub fn rows_of(report: Str, title: Str) -> List<Text> {
   for part in report.split_text("\n\n") {
     lines = part.lines()
-    if lines[0] == title { return lines[2..].map(line => line.words().list().join(" ")) }
+    if lines.first() == title { return lines[2..].map(line => line.words().list().join(" ")) }
   }
 
   expect report.lines().has("{title}: none")
