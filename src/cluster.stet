@@ -30,6 +30,7 @@ pub type Cluster {
   pub readonly given: ProofOnly<List<Line>> = proof_only([]),
 }
   claim every id, writer in @writers { writer.id == id }
+  claim every id, reader in @readers { reader.id == id }
   // Nothing that's stored ever changes, and all that anyone has said or heard of it is true.
   claim every method { @layout == old @layout and keeps_all(old @nodes, @nodes) }
   claim chains_agree(@layout, @nodes)

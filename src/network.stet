@@ -1,7 +1,8 @@
 // The network that scripts run on. It's perfect, except that a storage node may be down.
 import ./cluster { Cluster, Event }
+import ./isolation { is_out, moves_only, spares }
 import ./log { NodeId }
-import ./messages { Address }
+import ./messages { Address, Packet }
 
 // What came of one machine's tick. `waits_for` didn't answer it, and if several nodes didn't,
 // that's the one in the lowest chain.
@@ -9,6 +10,17 @@ pub data Exchange { events: List<Event>, waits_for: Address? }
 
 // Lets a tick pass for this machine alone, and carries its requests and their replies.
 pub fn tick(edit cluster: Cluster, down: Set<NodeId>, machine: Address) -> Exchange {
+  proved require cluster.in_flight.is_empty()
+  claim cluster.in_flight.is_empty()
+  claim moves_only(old cluster, cluster, machine)
+  claim spares(old cluster, cluster, down)
+  claim if result.waits_for is some(other) { other != machine and is_out(old cluster, down, other) }
+
+  // A down node is given nothing to answer.
+  claim before Cluster.deliver(state, index) {
+    not (state.in_flight[index].to is :node(id) and down.has(id))
+  }
+
   match machine {
     :counter => cluster.tick_counter()
     :writer(id) => cluster.tick_writer(id)
@@ -18,6 +30,13 @@ pub fn tick(edit cluster: Cluster, down: Set<NodeId>, machine: Address) -> Excha
 
   var events = List<Event>(), silent = List<NodeId>(), waits_for: Address? = none
   while not cluster.in_flight.is_empty() {
+    invariant every packet in cluster.in_flight { is_part_of(packet, machine) }
+    invariant if machine is :node(_) { cluster.in_flight.is_empty() }
+    invariant moves_only(old cluster, cluster, machine)
+    invariant spares(old cluster, cluster, down)
+    invariant every id in silent { down.has(id) and machine is not :node(_) }
+    invariant if waits_for is some(other) { other != machine and is_out(old cluster, down, other) }
+
     to = cluster.in_flight[0].to
     if to is :node(id) and down.has(id) {
       silent.push(id)
@@ -34,4 +53,10 @@ pub fn tick(edit cluster: Cluster, down: Set<NodeId>, machine: Address) -> Excha
 
   if silent.min_by(id => id.chain) is some(id) { waits_for = :node(id) }
   Exchange { events, waits_for }
+}
+
+// It's one of this machine's requests, or a reply to one.
+spec fn is_part_of(packet: Packet, machine: Address) -> Bool {
+  (packet.from == machine and packet.to is :node(_) | :counter)
+    or (packet.to == machine and packet.from is :node(_) | :counter)
 }

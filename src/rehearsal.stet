@@ -1,6 +1,7 @@
 // Runs a cluster by a script. Each step lets one machine run by itself, until it has done what was
 // asked or has to wait. A paused, waiting or dead machine is one that gets no ticks.
 import ./cluster { Cluster, Event }
+import ./isolation { is_out, keeps_sealing, moves_only, spares }
 import ./log { Layout, Line, NodeId, Position, Service }
 import ./messages { Address }
 import ./names { Names }
@@ -35,6 +36,14 @@ pub type Rehearsal {
   happenings: List<(Size, Happening)> = [],
   is_stuck: Bool = false,
 }
+  // A step leaves no packet behind, which could move its machine during another's step.
+  claim @cluster.in_flight.is_empty()
+  // Each writer has a name of its own.
+  claim every name, id in @writer_ids {
+    id < @cluster.writers.size and every other, other_id in @writer_ids {
+      if id == other_id { name == other }
+    }
+  }
 
 pub fn Rehearsal.new(layout: Layout) -> Rehearsal { Rehearsal { cluster: Cluster.new(layout) } }
 
@@ -54,6 +63,33 @@ pub fn Rehearsal.into_transcript(take self) -> Transcript {
 }
 
 fn Rehearsal.take_step(edit self, step: Step) {
+  spec before = old @cluster
+
+  // Rule 8. It moves no writer but the live one that it names, and no earlier reader.
+  claim every id, writer in before.writers {
+    identical(@cluster.writers.get(id), some(writer))
+      or (step is :append(name, _, _, _) | :resume(name)
+        and (old @writer_ids).get(name) == id
+        and not (old @dead_writers).has(id))
+  }
+
+  claim every id, reader in before.readers { identical(@cluster.readers.get(id), some(reader)) }
+  claim if step is not :restart | :resume_counter { keeps_sealing(before, @cluster) }
+  claim if step is :kill(_) | :down(_) | :up(_) { identical(@cluster, before) }
+
+  // Rule 8. A node gains nothing from its `down` until its `up`.
+  claim spares(before, @cluster, old @down)
+  claim if succeeds {
+    every id: NodeId {
+      @down.has(id) == (step == :down(id) or ((old @down).has(id) and step != :up(id)))
+    }
+  }
+
+  // Rule 9. It waits only for a node that was down, or a counter that was already sealing.
+  claim every at in (old @happenings).size..@happenings.size {
+    if @happenings[at].1 is :waits(_, other) { is_out(before, old @down, other) }
+  }
+
   match step {
     :append(name, service, text, pause_at) => {
       length = @cluster.layout.length
@@ -121,9 +157,26 @@ fn Rehearsal.is_down(self, id: NodeId) -> Bool {
 
 // Gives this machine ticks until it's done, pauses or waits.
 fn Rehearsal.run(edit self, machine: Address, pause_at: Size? = none) {
+  claim moves_only(old @cluster, @cluster, machine)
+  claim spares(old @cluster, @cluster, @down)
+  claim every at in (old @happenings).size..@happenings.size {
+    if @happenings[at].1 is :waits(_, other) {
+      other != machine and is_out(old @cluster, @down, other)
+    }
+  }
+
   for _ in 0..@ticks_to_finish() {
+    invariant moves_only(old @cluster, @cluster, machine)
+    invariant spares(old @cluster, @cluster, @down)
+    invariant adds_no_wait(old @happenings, @happenings)
+
     exchange = network.tick(edit @cluster, @down, machine)
-    for event in exchange.events { @record(event) }
+    for event in exchange.events {
+      invariant adds_no_wait(old @happenings, @happenings)
+
+      @record(event)
+    }
+
     if exchange.waits_for is some(other) { return @note(:waits(machine, other)) }
 
     match machine {
@@ -149,6 +202,8 @@ fn Rehearsal.ticks_to_finish(self) -> Int {
 }
 
 fn Rehearsal.record(edit self, event: Event) {
+  claim adds_no_wait(old @happenings, @happenings)
+
   match event {
     :granted(ticket) => {
       if ticket.position < @first_fresh { @note(:incident(:repeated(ticket.position))) }
@@ -175,4 +230,10 @@ fn Rehearsal.note_repair(edit self, write: Repair) {
 
 fn Rehearsal.note(edit self, take happening: Happening) {
   @happenings.push((@line_number, happening))
+}
+
+spec fn adds_no_wait(before: [(Size, Happening)], after: [(Size, Happening)]) -> Bool {
+  every at, (_, happening) in after {
+    if happening is :waits(_, _) { at < before.size and before[at].1 is :waits(_, _) }
+  }
 }
