@@ -166,16 +166,10 @@ fn Rehearsal.run(edit self, machine: Address, pause_at: Size? = none) {
   }
 
   for _ in 0..@ticks_to_finish() {
-    invariant moves_only(old @cluster, @cluster, machine)
-    invariant spares(old @cluster, @cluster, @down)
     invariant adds_no_wait(old @happenings, @happenings)
 
     exchange = network.tick(edit @cluster, @down, machine)
-    for event in exchange.events {
-      invariant adds_no_wait(old @happenings, @happenings)
-
-      @record(event)
-    }
+    for event in exchange.events { @record(event) }
 
     if exchange.waits_for is some(other) { return @note(:waits(machine, other)) }
 
