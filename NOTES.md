@@ -39,11 +39,11 @@ leaves unfinished breaks no rule.
   if it reached the head in time, and is lost if not. Nobody sends it again.
 - A reader can't tell a slow writer from a dead one, so it repairs after `--patience` ticks either
   way. A repair is printed for each reader whose write gave a node a value that it lacked.
-- A run that gets nowhere for 10,000 ticks beyond `--patience` is tried, as a copy, on a perfect
-  network. If the copy gets nowhere either, the run is stopped, printed as it stands and counted as
-  breaking rule 6. Once the last line is done, a run that hands out more positions is getting
-  nowhere, and its copy has to finish. A run that's only slow is never stopped, however long it
-  takes.
+- A random run that gets nowhere for 10,000 ticks beyond `--patience` is tried, as a copy, on a
+  perfect network. If the copy gets nowhere either, the run is stopped, printed as it stands and
+  counted as breaking rule 6. Once the last line is done, a run that hands out more positions is
+  getting nowhere, and its copy has to finish. A run that's only slow is never stopped, however long
+  it takes.
 - Packets for a dead machine are counted as lost. A repeated packet may be repeated again, so at
   `--repeats 99` each one can arrive a hundred times.
 - `--writer-kills` can't be more than `--lines`, even when it's left at its default of 4.

@@ -7,7 +7,7 @@ then holds. That fills a hole or completes a half-written entry. Each entry link
 service's previous position, so that one service can be read without reading the whole log.
 
 The command kills writers and the counter, delays, loses and repeats packets, and then prints the
-log and every repair.
+log and every repair. Or it follows a script, to rehearse an incident of your own.
 
 ## Running it
 
@@ -58,17 +58,85 @@ Node `1.0` is the head of chain 1. `--help` lists the options, and the same ones
     tmp/main --service billing    # only its lines, as its links find them
     tmp/main --lines 300 --writer-kills 60 --counter-kills 60 --loss 20 --patience 0
 
-It exits with 0, or with 1 if the run broke a rule, 2 for a wrong option and 3 if its output was
-lost, even to a closed pipe. Each broken rule is also named on standard error.
+It exits with 0, or with 1 if the run broke a rule, 2 for a wrong option or script, and 3 if its
+output was lost, even to a closed pipe. Each broken rule is also named on standard error.
 
 The whole run is kept in memory: a million lines take about 2 GB and 13 seconds. A run that seems
 stuck is copied, which can briefly double that, and running out of memory exits with 102. Each tick
 visits every machine and packet, so extreme options are slow: `--delay 10000` takes minutes, and
 20,000 writers with a line each take about 20 seconds.
 
+## Rehearsing an incident
+`--script FILE` takes a step from each line of a file, or of standard input if FILE is `-`. Only
+`--chains` and `--chain-length` may go with it. Blank lines and those starting with `#` are skipped.
+
+| Step | What happens |
+|-|-|
+| `append WRITER SERVICE TEXT` | A new or idle writer appends the line, taking another position whenever it loses one |
+| `begin WRITER N SERVICE TEXT` | The same, but it pauses once it has a position and N nodes have confirmed it. N is less than the chain's length |
+| `resume WRITER` | A paused or waiting writer goes on to the end |
+| `kill WRITER` | It dies, and can't be named again |
+| `restart` | The counter restarts, and seals every head that's up. If any is down, it waits |
+| `resume counter` | It tries the unsealed heads again |
+| `down 1.2`, `up 1.2` | The node stops or starts answering. It keeps what it holds, and what's sent to it meanwhile is lost |
+| `read`, `read SERVICE` | A new reader with no patience reads the whole log, or follows the service's links, repairing as it goes |
+
+Writers and services are words of ASCII letters, digits, `-` and `_`, and no writer is `counter`.
+TEXT is the rest of the line. The network is perfect. A machine that needs a down node, or a counter
+that's still sealing, waits, and its step ends. A waiting reader never goes on, and lists no lines.
+
+This is test/night.txt, and what `tmp/main --script test/night.txt` prints:
+
+```
+# Two writers die, and a reader clears up after them.
+append ann api GET /orders took 9 ms
+begin bob 1 db checkpoint #7 done
+kill bob
+begin cy 0 api GET /cart took 4 ms
+kill cy
+
+append ann api GET /orders took 9 ms
+read
+read api
+read mail
+```
+
+```
+Steps
+step  what
+   2  writer ann wins position 0
+   3  writer bob pauses at position 1
+   5  writer cy pauses at position 2
+   8  writer ann wins position 3
+   9  position 1: completed writer bob's entry on 1.1 1.2
+   9  position 2: filled with junk on 2.0 2.1 2.2
+   9  found 0 api GET /orders took 9 ms
+   9  found 1 db checkpoint #7 done
+   9  found 3 api GET /orders took 9 ms
+   9  positions read: 4
+  10  found 0 api GET /orders took 9 ms
+  10  found 3 api GET /orders took 9 ms
+  10  positions read: 4
+  11  positions read: 0
+
+Log
+position  link  writer  service  line
+       0     -     ann  api      GET /orders took 9 ms
+       1     -     bob  db       checkpoint #7 done
+       2                (junk)
+       3     2     ann  api      GET /orders took 9 ms
+
+Broken rules: 0.
+```
+
+A position whose tail is empty is printed as `(unfinished)`. The first step that's malformed or
+doesn't fit is named on standard error as `line N`, and there's no report. 100,000 appends and a
+read take about a second, and a million about 9 seconds and 1.5 GB. Every read is kept to the end.
+
 ## What's proved
 These hold for any number of machines, whichever packets are lost, repeated or late, whichever
-writers or readers stop, and however often the counter restarts. src/guarantees.stet states them.
+writers or readers stop, and however often the counter restarts. So they hold for any script too.
+src/guarantees.stet states them.
 
 - A position that has been read never changes, and all readers read the same thing there.
 - No node holds anything but what the head of the chain holds, and by the time that a position has
@@ -92,10 +160,18 @@ These are proved of a single step, by claims on the function that takes it.
 - A reader that hears that the tail is empty starts a repair if its patience has run out. No node
   refuses junk, and a repair moves on whenever the next node says what it holds. A counter that has
   finished sealing answers every client.
+- A script's step changes no writer but the one that it names, and no earlier reader. Only `restart`
+  and `resume counter` restart the counter or get on with its sealing. `kill`, `down` and `up`
+  change no machine, and no step leaves a packet in flight.
+- From a node's `down` until its `up`, no packet is delivered to it, and it stays exactly as it was.
+- A step is recorded as waiting only for a node that's down, or a counter that was already sealing.
+  So with every node up and the counter serving, none is, whichever writers are paused or dead.
 
 ## Where the proofs stop
 - **They don't say that anything gets done.** That a dead writer blocks nobody, so that readers get
   to the end and the other writers finish, is tested, and checked in every run.
+- **They don't say that a script's step does what it asks.** That it ends is checked in every run.
+  Parsing it, where a writer pauses, refusing a dead writer and the other rows are only tested.
 - **They don't say that links save any reading.** A link to the position just before would satisfy
   them. That it leads to its service's previous position is only tested.
 - **They end at the simulator's record.** Turning it into the report is only tested, and so are the
@@ -111,11 +187,18 @@ read or confirmed. The audit and the check for a stuck run are themselves only t
 The check catches a run in which no line gets finished. Once the writers are done, it catches one in
 which the readers get nowhere, or in which new positions keep being handed out.
 
+A script's run is audited against rules 1 to 5 and 7, but may leave chains half-written and machines
+paused or waiting. Each finished read has to have found its lines, as far as the log went then. A
+step that neither ends nor waits is stopped, and breaks rule 9.
+
 ## What's tested
 The tests use scripted failures, generated settings and generated orders of steps. Each table of the
 report is compared with the record, and the recorded kills and restarts with the machines. The
 scripts in test/ run the built program on 100,000 lines, check its incidents, repairs and totals
 against the log that it prints, and take its output away.
+
+Generated scripts are compared, row by row, with the plain model in src/model.tests, and
+test/large_script.sh rehearses 100,000 lines.
 
 ## Where things are
 | In src/ | What it has |
@@ -124,5 +207,7 @@ against the log that it prints, and take its output away.
 | chain_write, lookup, timer | Writing a chain, reading or repairing a position, and sending again |
 | log, messages | Entries, links, chains and packets |
 | cluster | All the machines, and the steps that they can take |
-| agreement, once, links, rounds, order, record, guarantees | The proofs |
-| simulator, workload, settings, audit, report, main | The command |
+| agreement, once, links, rounds, order, record, isolation, guarantees | The proofs |
+| simulator, workload | A random run |
+| script, rehearsal, network | A script's steps, running them, and the network that they run on |
+| settings, audit, report, names, main | The command |
