@@ -1,7 +1,12 @@
 # Notes
 
 ## Open questions about the spec
-None.
+- **What should `handover` do with a line that has already reached the head of its chain,** as after
+  `begin ann 1 api one` and `kill ann`? The ticket has NEW append it, and leaves OLD's position to
+  the readers. But they complete that entry (rule 2), so the line would be in the log twice (rule
+  4). Rule 4 is kept: NEW takes the line over, appends nothing and stays idle, and a second row says
+  where the line is. It stays there under OLD's name, and reads find it once. Would you rather have
+  the step refused, or let rule 4 allow the second copy?
 
 ## Rules that must always hold
 1. A position that has been read, as an entry or as junk, never changes, and every reader reads the
@@ -10,7 +15,7 @@ None.
    what the head holds.
 3. Only one writer wins a position, even if the counter hands it out twice, and a line that a writer
    was told is in the log is what readers find there.
-4. No line is in the log twice.
+4. No line is in the log twice. A line that has been handed over is still the same line.
 5. Following a service's backward links finds all of its lines, and no others.
 6. A dead writer blocks nobody: readers get to the end of the log, and the other writers finish.
 7. The log has only lines that writers were given, with the same service and text, and a writer's
@@ -18,6 +23,9 @@ None.
 8. A script's step moves only the writer, reader or counter that it's about, and a down node answers
    nothing and gains nothing.
 9. With every node up and the counter serving, no step waits, whichever writers are paused or dead.
+10. Once a line has been handed over and the writer that took it is idle again, every later read that
+    finishes finds the line, if it reads the whole log or that line's service.
+11. A line changes hands with its service and text intact.
 
 Rules 1 to 5 and 7 hold whatever the script. Rule 9 is what rule 6 asks of one, and what a script
 leaves unfinished breaks no rule.
@@ -36,7 +44,7 @@ leaves unfinished breaks no rule.
 - A writer that loses a position asks for another. A ticket that's lost or sent twice leaves a hole,
   which becomes junk like any other.
 - A killed writer stays dead, and without a script a new one takes its place. Its line is in the log
-  if it reached the head in time, and is lost if not. Nobody sends it again.
+  if it reached the head in time, and is lost if not. Only a script's `handover` sends it again.
 - A reader can't tell a slow writer from a dead one, so it repairs after `--patience` ticks either
   way. A repair is printed for each reader whose write gave a node a value that it lacked.
 - A random run that gets nowhere for 10,000 ticks beyond `--patience` is tried, as a copy, on a
@@ -57,6 +65,9 @@ leaves unfinished breaks no rule.
 - A control character in TEXT, even a tab, is printed as U+FFFD, as in any of the tables.
 - Names are case-sensitive, and a service may be called `counter`. An idle writer may be killed.
 - A `begin` that has to wait before its pause loses the pause, since `resume` goes on to the end.
+- `handover` goes by what OLD had been told: its line is at the head once any node has confirmed it.
+  So the step asks no node about that, and doesn't wait for OLD's chain. A line that's typed again
+  is another line, even with the same text.
 - `up` wakes nobody. A `restart` of a counter that's still sealing begins again, with every head.
 - A repair that gave no node a value has no row.
 - A step that neither ends nor waits is stopped, and counted as breaking rule 9. The later steps are
