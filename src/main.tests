@@ -326,6 +326,192 @@ test "a script may leave positions unfinished" with scenarios {
   expect_report(script, report)
 }
 
+test "a standby appends a killed writer's line" with scenarios {
+  script = """
+    append cy api GET /orders took 9 ms
+    begin ann 0 billing invoice 7 paid
+    kill ann
+    handover ann bob
+    read
+
+    """
+  report = """
+    Steps
+    step  what
+       1  writer cy wins position 0
+       2  writer ann pauses at position 1
+       4  writer bob takes over writer ann's line
+       4  writer bob wins position 2
+       5  position 1: filled with junk on 1.0 1.1 1.2
+       5  found 0 api GET /orders took 9 ms
+       5  found 2 billing invoice 7 paid
+       5  positions read: 3
+
+    Log
+    position  link  writer  service  line
+           0     -      cy  api      GET /orders took 9 ms
+           1                (junk)
+           2     1     bob  billing  invoice 7 paid
+
+    Broken rules: 0.
+
+    """
+  expect_report(script, report)
+}
+
+test "a line that's handed over keeps its text, and one that's typed again is another line"
+    with scenarios {
+  script = """
+    append bob api one
+    begin ann 0 api two  # as typed
+    kill ann
+    read api
+    handover ann bob
+    append bob api two  # as typed
+    read api
+
+    """
+  report = """
+    Steps
+    step  what
+       1  writer bob wins position 0
+       2  writer ann pauses at position 1
+       4  position 1: filled with junk on 1.0 1.1 1.2
+       4  found 0 api one
+       4  positions read: 2
+       5  writer bob takes over writer ann's line
+       5  writer bob wins position 2
+       6  writer bob wins position 3
+       7  found 0 api one
+       7  found 2 api two  # as typed
+       7  found 3 api two  # as typed
+       7  positions read: 4
+
+    Log
+    position  link  writer  service  line
+           0     -     bob  api      one
+           1                (junk)
+           2     1     bob  api      two  # as typed
+           3     2     bob  api      two  # as typed
+
+    Broken rules: 0.
+
+    """
+  expect_report(script, report)
+}
+
+test "a line is handed on again if the standby is killed too" with scenarios {
+  script = """
+    down 1.0
+    restart
+    append ann db checkpoint done
+    kill ann
+    handover ann bob
+    kill bob
+    up 1.0
+    resume counter
+    handover bob cy
+    read db
+
+    """
+  report = """
+    Steps
+    step  what
+       2  the counter waits for node 1.0
+       3  writer ann waits for the counter
+       5  writer bob takes over writer ann's line
+       5  writer bob waits for the counter
+       8  the counter has sealed the heads, and resumes at 0
+       9  writer cy takes over writer bob's line
+       9  writer cy wins position 0
+      10  found 0 db checkpoint done
+      10  positions read: 1
+
+    Log
+    position  link  writer  service  line
+           0     -      cy  db       checkpoint done
+
+    Broken rules: 0.
+
+    """
+  expect_report(script, report, "--chains 2 --chain-length 2")
+}
+
+test "a standby takes over two lines, and is resumed" with scenarios {
+  script = """
+    begin ann 0 api first
+    begin bob 0 db second
+    kill ann
+    kill bob
+    restart
+    handover bob cy
+    down 1.1
+    handover ann cy
+    up 1.1
+    resume cy
+    read
+
+    """
+  report = """
+    Steps
+    step  what
+       1  writer ann pauses at position 0
+       2  writer bob pauses at position 1
+       5  the counter has sealed the heads, and resumes at 0
+       6  writer cy takes over writer bob's line
+       6  the counter hands out position 0 again
+       6  writer cy wins position 0
+       8  writer cy takes over writer ann's line
+       8  the counter hands out position 1 again
+       8  writer cy waits for node 1.1
+      10  writer cy wins position 1
+      11  found 0 db second
+      11  found 1 api first
+      11  positions read: 2
+
+    Log
+    position  link  writer  service  line
+           0     -      cy  db       second
+           1     -      cy  api      first
+
+    Broken rules: 0.
+
+    """
+  expect_report(script, report)
+}
+
+test "a line that's handed over from a head is in the log once" with scenarios {
+  script = """
+    begin ann 1 api one
+    kill ann
+    handover ann bob
+    append bob api two
+    read api
+
+    """
+  report = """
+    Steps
+    step  what
+       1  writer ann pauses at position 0
+       3  writer bob takes over writer ann's line
+       3  the line is already at position 0, so writer bob doesn't append it again
+       4  writer bob wins position 1
+       5  position 0: completed writer ann's entry on 0.1 0.2
+       5  found 0 api one
+       5  found 1 api two
+       5  positions read: 2
+
+    Log
+    position  link  writer  service  line
+           0     -     ann  api      one
+           1     0     bob  api      two
+
+    Broken rules: 0.
+
+    """
+  expect_report(script, report)
+}
+
 test "an empty script has an empty report" with scenarios {
   expect_report(each("", "\n# Nothing yet.\n"), "Steps: none\n\nLog: none\n\nBroken rules: 0.\n")
 }
@@ -344,6 +530,19 @@ test "the first step that's malformed or doesn't fit is named, and there's no re
       "line 4: writer bob is busy",
     ),
     ("read\n\nrestart now\nkill bob\n", "line 3: expected nothing more, but found \"now\""),
+    ("begin ann 0 api one\nhandover ann bob\n", "line 2: writer ann is alive"),
+    (
+      "append ann api one\nkill ann\nhandover ann bob\n",
+      "line 3: writer ann was idle when it was killed",
+    ),
+    (
+      "begin ann 0 api one\nbegin bob 0 api two\nkill ann\nhandover ann bob\n",
+      "line 4: writer bob is busy",
+    ),
+    (
+      "begin ann 0 api one\nkill ann\nhandover ann bob\nappend bob api two\nappend ann api three\n",
+      "line 5: writer ann is dead",
+    ),
   )
   with_tool(() => {
     expect run_command("--script -", input: input)

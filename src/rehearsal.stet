@@ -12,6 +12,8 @@ import ./simulator { History, Incident, Repair, Run }
 pub type Happening =
   | won(writer: Size, Position)
   | paused(writer: Size, Position)
+  // With `stored_at`, the line was at that position's head already, and isn't appended again.
+  | took_over(writer: Size, from: Size, stored_at: Position?)
   | waits(machine: Address, other: Address)
   | incident(Incident)
   | repaired(List<Repair>)                 // all that a reader wrote at one position
@@ -29,6 +31,8 @@ pub type Rehearsal {
   pub readonly line_number: Size = 0,
   writer_ids: Map<Text, Size> = Map(),
   dead_writers: Set<Size> = Set(),
+  // The dead writers whose lines have been taken over.
+  handed_over: Set<Size> = Set(),
   down: Set<NodeId> = Set(),
   // No position from here on has been handed out in any epoch.
   first_fresh: Position = 0,
@@ -68,7 +72,7 @@ fn Rehearsal.take_step(edit self, step: Step) {
   // Rule 8. It moves no writer but the live one that it names, and no earlier reader.
   claim every id, writer in before.writers {
     identical(@cluster.writers.get(id), some(writer))
-      or (step is :append(name, _, _, _) | :resume(name)
+      or (step is :append(name, _, _, _) | :resume(name) | :handover(_, name)
         and (old @writer_ids).get(name) == id
         and not (old @dead_writers).has(id))
   }
@@ -97,18 +101,7 @@ fn Rehearsal.take_step(edit self, step: Step) {
         fail Mistake { message: "N has to be less than the chain's length, which is {length}" }
       }
 
-      if not @writer_ids.has(name) { @writer_ids[name] = @cluster.add_writer() }
-      id = @live_writer(name)
-      if not @is_idle(id) { fail Mistake { message: "writer {name} is busy" } }
-      @submitted.push(Line {
-        writer: id,
-        number: @cluster.writers[id].receipts.size,
-        service,
-        text,
-      })
-
-      @cluster.append(id, service, text)
-      @run(:writer(id), pause_at)
+      @append(@new_or_idle_writer(name), service, text, pause_at)
     }
     :resume(name) => {
       id = @live_writer(name)
@@ -119,6 +112,7 @@ fn Rehearsal.take_step(edit self, step: Step) {
       @run(:writer(id))
     }
     :kill(name) => @dead_writers.add(@live_writer(name))
+    :handover(from, to) => @hand_over(from, to)
     :restart => {
       @cluster.restart_counter()
       @run(:counter)
@@ -142,8 +136,46 @@ fn Rehearsal.take_step(edit self, step: Step) {
   }
 }
 
+fn Rehearsal.append(edit self, id: Size, service: Service, text: Text, pause_at: Size? = none) {
+  @submitted.push(Line { writer: id, number: @cluster.writers[id].receipts.size, service, text })
+  @cluster.append(id, service, text)
+  @run(:writer(id), pause_at)
+}
+
+fn Rehearsal.hand_over(edit self, from: Str, to: Str) {
+  dead = @known_writer(from)
+  if not @dead_writers.has(dead) { fail Mistake { message: "writer {from} is alive" } }
+  if @handed_over.has(dead) {
+    fail Mistake { message: "writer {from} has handed its line over already" }
+  }
+
+  // Once the head has confirmed a line, readers will complete it, so another copy would break
+  // rule 4.
+  (line, stored_at): (Line, Position?) = match copy @cluster.writers[dead].stage {
+    :idle => fail Mistake { message: "writer {from} was idle when it was killed" }
+    :writing(line, write) if write.rank > 0 => (line, write.position)
+    :asking(line) | :writing(line, _) => (line, none)
+  }
+
+  id = @new_or_idle_writer(to)
+  @handed_over.add(dead)
+  @note(:took_over(id, dead, stored_at))
+  if stored_at is none { @append(id, line.service, line.text) }
+}
+
+fn Rehearsal.new_or_idle_writer(edit self, name: Str) -> Size {
+  if not @writer_ids.has(name) { @writer_ids[name] = @cluster.add_writer() }
+  id = @live_writer(name)
+  if not @is_idle(id) { fail Mistake { message: "writer {name} is busy" } }
+  id
+}
+
+fn Rehearsal.known_writer(self, name: Str) -> Size {
+  @writer_ids.get(name) else fail Mistake { message: "there's no writer {name}" }
+}
+
 fn Rehearsal.live_writer(self, name: Str) -> Size {
-  id = @writer_ids.get(name) else fail Mistake { message: "there's no writer {name}" }
+  id = @known_writer(name)
   if @dead_writers.has(id) { fail Mistake { message: "writer {name} is dead" } }
   id
 }

@@ -44,6 +44,34 @@ test last_step {
   "begin a 1 s x;down 0.1;read"              => [:waits(:reader(0), node(0, 1))]
 }
 
+test "a handover goes on as an append does" {
+  (before, then) = each(
+    ("begin a 0 s x;kill a", Happening.won(1, 1)),
+    ("begin a 0 s x;kill a;append b s y", :won(1, 2)),
+    ("down 0.0;append a s x;kill a", :won(1, 1)),
+    ("begin a 0 s x;kill a;down 1.2", :waits(:writer(1), node(1, 2))),
+    ("down 0.0;restart;append a s x;kill a", :waits(:writer(1), :counter)),
+  )
+  expect last_step("{before};handover a b") == [:took_over(1, 0, none), then]
+}
+
+test "a line that has reached its head isn't appended again" {
+  before = each(
+    "begin a 1 s x",
+    "begin a 2 s x",
+    "down 0.1;append a s x",
+    "begin a 1 s x;read",
+    "begin a 1 s x;restart",
+    "begin a 1 s x;down 0.0",
+  )
+  expect last_step("{before};kill a;handover a b") == [:took_over(1, 0, 0)]
+}
+
+test "nor is one that reached a head after an earlier handover" {
+  script = "begin a 0 s x;kill a;down 1.1;handover a b;kill b;handover b c"
+  expect last_step(script) == [:took_over(2, 1, 1)]
+}
+
 test "a reader's writes at each position make one repair" {
   var repairs = List<(Position, Bool, List<Text>)>()
   for happening in last_step("begin a 1 s x;begin b 0 s y;down 1.1;read") {
@@ -67,6 +95,15 @@ test "a step that doesn't fit is refused" {
     ("append a s x;kill a;append a s y", "writer a is dead"),
     ("begin a 0 s x;kill a;resume a", "writer a is dead"),
     ("append a s x;kill a;kill a", "writer a is dead"),
+    ("handover a a", "there's no writer a"),
+    ("begin a 0 s x;handover a b", "writer a is alive"),
+    ("append a s x;kill a;handover a b", "writer a was idle when it was killed"),
+    ("begin a 0 s x;kill a;handover a b;handover a c", "writer a has handed its line over already"),
+    ("begin a 1 s x;kill a;handover a b;handover a c", "writer a has handed its line over already"),
+    ("begin a 0 s x;kill a;handover a a", "writer a is dead"),
+    ("begin a 0 s x;begin b 0 s y;kill a;handover a b", "writer b is busy"),
+    ("begin a 1 s x;begin b 0 s y;kill a;handover a b", "writer b is busy"),
+    ("begin a 0 s x;kill a;handover a b;resume a", "writer a is dead"),
     ("down 3.0", "there's no node 3.0"),
     ("up 0.3", "there's no node 0.3"),
     ("down 1.2;down 1.2", "node 1.2 is already down"),

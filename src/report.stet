@@ -49,6 +49,12 @@ fn narrate(happening: Happening, transcript: Transcript) -> List<Text> {
   match happening {
     :won(writer, position) => ["writer {names.writer(writer)} wins position {position}"]
     :paused(writer, position) => ["writer {names.writer(writer)} pauses at position {position}"]
+    :took_over(writer, from, stored_at) => {
+      taker = "writer {names.writer(writer)}"
+      first = "{taker} takes over writer {names.writer(from)}'s line"
+      position = stored_at else return [first]
+      [first, "the line is already at position {position}, so {taker} doesn't append it again"]
+    }
     :waits(machine, other) => ["{who(machine, names)} waits for {who(other, names)}"]
     :incident(incident) => [describe(incident, names)]
     :repaired(writes) => {

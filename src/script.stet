@@ -6,6 +6,7 @@ pub type Step =
   | append(writer: Text, service: Service, text: Text, pause_at: Size?)
   | resume(writer: Text)
   | kill(writer: Text)
+  | handover(from: Text, to: Text)
   | restart
   | resume_counter
   | down(NodeId)
@@ -40,11 +41,15 @@ pub fn parse(line: [u8]) -> Step? {
     }
     "resume" => if rest == "counter" { :resume_counter } else { :resume(parse_writer(rest)) }
     "kill" => :kill(parse_writer(rest))
+    "handover" => {
+      (from, to) = cut_word(rest)
+      :handover(parse_writer(from), parse_writer(to))
+    }
     "restart" => if rest.is_empty() { :restart } else { fail expected("nothing more", rest) }
     "down" => :down(parse_node(rest) else fail expected("a node such as 1.2", rest))
     "up" => :up(parse_node(rest) else fail expected("a node such as 1.2", rest))
     "read" => :read(if rest.is_empty() { none } else { parse_name("a service", rest) })
-    else => fail expected("append, begin, resume, kill, restart, down, up or read", verb)
+    else => fail expected("append, begin, resume, kill, handover, restart, down, up or read", verb)
   }
 }
 

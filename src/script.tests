@@ -8,6 +8,7 @@ test parse {
   "resume Counter"                => :resume("Counter")
   "resume counter"                => :resume_counter
   "kill bob"                      => :kill("bob")
+  "handover ann \t bob"           => :handover("ann", "bob")
   "restart"                       => :restart
   "down 1.2"                      => :down(NodeId { chain: 1, rank: 2 })
   "up 10.0\r"                     => :up(NodeId { chain: 10, rank: 0 })
@@ -42,6 +43,12 @@ test "a malformed step is refused" {
     "kill",
     "kill counter",
     "kill ann # why",
+    "handover",
+    "handover ann",
+    "handover ann bob cy",
+    "handover counter bob",
+    "handover ann counter",
+    "handover ann b.b",
     "restart now",
     "down",
     "down 1",
