@@ -16,6 +16,7 @@ type Action =
   | begin(Who, Index, Topic)
   | resume(Who)
   | kill(Who)
+  | handover(Who, Who)
   | restart
   | resume_counter
   | down(Index, Index)
@@ -28,6 +29,7 @@ fn Action.written(self, step: Int) -> Text {
     :begin(who, count, topic) => "begin {who.name} {count} {topic.name} text{step}"
     :resume(who) => "resume {who.name}"
     :kill(who) => "kill {who.name}"
+    :handover(from, to) => "handover {from.name} {to.name}"
     :restart => "restart"
     :resume_counter => "resume counter"
     :down(chain, rank) => "down {chain}.{rank}"
@@ -86,6 +88,7 @@ fn Model.take_action(edit self, action: Action) -> Bool {
       if @dead.has(who) or not @known.has(who) { return false }
       @dead.add(who)
     }
+    :handover(from, to) => return @hand_over(from, to)
     :restart => {
       @epoch += 1
       @first = 0
@@ -112,6 +115,26 @@ fn Model.start(edit self, who: Who, topic: Topic, pause_at: Int?) -> Bool {
   @known.add(who)
   @jobs[who] = Job { who, topic, step: @step }
   @write(who, pause_at)
+  true
+}
+
+fn Model.hand_over(edit self, from: Who, to: Who) -> Bool {
+  if not @dead.has(from) or @dead.has(to) or @jobs.has(to) { return false }
+  job = @jobs.swap_remove(from) else return false
+  @known.add(to)
+  taker = "writer {to.name}"
+  @say("{taker} takes over writer {from.name}'s line")
+
+  // No line is in the log twice. It's searched for, whatever its writer had been told.
+  for position in @slots.keys() {
+    if @slots[position].job?.step == job.step {
+      @say("the line is already at position {position}, so {taker} doesn't append it again")
+      return true
+    }
+  }
+
+  @jobs[to] = Job { who: to, topic: job.topic, step: job.step }
+  @write(to, none)
   true
 }
 
@@ -282,6 +305,32 @@ test "so does a long one, with short outages" (chains: Few, length: Few, seed: I
       90..=93 => :read(none)
       else => :read(topic)
     })
+  }
+
+  compare(chains, length, actions)
+}
+
+// Each writer is interrupted, and often killed. Its line goes to the next, whatever state it's in.
+test "so does one with many handovers" (chains: Few, length: Few, seed: Int) {
+  var rng = random.new(seed), actions = List<Action>()
+  for index, who in Who.all {
+    (chain, rank) = (rng.below(chains), rng.below(length))
+    topic = Topic.all[rng.below(2)]
+    choices: List<Action> = [
+      :begin(who, rng.below(length), topic),
+      :down(chain, rank),
+      :restart,
+      :append(who, topic),
+      :read(topic),
+      :kill(who),
+      :handover(who, Who.all[(index + 1) % 5]),
+      :handover(Who.all[rng.below(5)], Who.all[rng.below(5)]),
+      :up(chain, rank),
+      :resume_counter,
+      :resume(Who.all[(index + 1) % 5]),
+      :read(none),
+    ]
+    actions.append(choices.filter(_ => rng.below(4) > 0))
   }
 
   compare(chains, length, actions)
