@@ -15,6 +15,7 @@ pub type Violation =
   | out_of_turn(Position)
   | wrong_lines(reader: Size)
   | unfinished(writer: Size)
+  | wrong_handover(from: Size)
 
 pub fn Violation.message(self, names: Names = :numbers) -> Text {
   match self {
@@ -28,6 +29,8 @@ pub fn Violation.message(self, names: Names = :numbers) -> Text {
     :wrong_lines(reader) => "reader {reader} didn't find exactly the lines that it was after"
     :unfinished(writer) =>
       "writer {names.writer(writer)} is alive, and has a line that isn't in the log"
+    :wrong_handover(from) =>
+      "the line that writer {names.writer(from)} handed over was sent twice, or was dropped"
   }
 }
 
@@ -80,7 +83,32 @@ pub fn script_violations(transcript: Transcript) -> List<Violation> {
     if happening is :won(writer, _) { held_up.swap_remove(writer) }
   }
 
+  found.append(check_handovers(transcript, lines))
   found + check_reads(transcript, lines) + check_receipts(run, held_up) + check_lines(run, lines)
+}
+
+// A line that was handed over is the last that its dead writer was given. That writer's copy has to
+// be where the handover said, or nowhere if the line was appended again.
+fn check_handovers(transcript: Transcript, lines: [(Position, Line)]) -> List<Violation> {
+  var said = Map<Size, Position?>(), numbers = Map<Size, Size>(), actual = Map<Size, Position>()
+  for (_, happening) in transcript.happenings {
+    if happening is :took_over(_, from, stored_at) { said[from] = stored_at }
+  }
+
+  for line in transcript.run.history.submitted {
+    if said.has(line.writer) { numbers[line.writer] = line.number }
+  }
+
+  for (position, line) in lines {
+    if numbers.get(line.writer) == line.number { actual[line.writer] = position }
+  }
+
+  var found = List<Violation>()
+  for from, stored_at in said {
+    if actual.get(from) != stored_at { found.push(:wrong_handover(from)) }
+  }
+
+  found
 }
 
 // A read that finished has to have found its lines as far as the log went then, even any that only

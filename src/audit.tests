@@ -149,6 +149,17 @@ test "a pause excuses a writer only until it has won" {
   expect script_violations(transcript) == [Violation.unfinished(1)]
 }
 
+test "it notices a line that was appended again from a head, or was dropped, in a handover" {
+  (confirmed, wrong): (Int, Position?) = each((1, none), (1, some(0)), (0, some(1)))
+  var transcript = rehearsal.rehearse("append a s x;begin a {confirmed} s x;kill a;handover a b")
+  expect script_violations(transcript) == []
+  transcript.happenings[2] = (4, :took_over(1, 0, wrong))
+  expect script_violations(transcript) == [Violation.wrong_handover(0)]
+}
+
+expect Violation.wrong_handover(0).message(:given(["ann", "bob"]))
+  == "the line that writer ann handed over was sent twice, or was dropped"
+
 test "a step that had to be stopped breaks a rule" {
   expect script_violations(rehearsal.rehearse_with_heads_that_refuse("append a s x"))
     == [Violation.stuck, :unfinished(0)]
