@@ -25,3 +25,27 @@ grep -qx 'Broken rules: 0\.' report
 test "$(grep -c 'filled with junk on' report)" = 50000
 test "$(grep -c 'completed writer' report)" = 50000
 test "$(grep -c ' found ' report)" = 50000
+
+# One standby takes over 100,000 lines, every other one from a head, and a read finds each once.
+awk 'BEGIN {
+  for (n = 0; n < 100000; n++) {
+    print "begin w" n, n % 2, "s" n % 1000, "line", n "\nkill w" n "\nhandover w" n, "standby"
+  }
+  print "read"
+}' > script
+timeout 60 "$PROGRAM" --script script > report
+grep -qx 'Broken rules: 0\.' report
+test "$(grep -c 'standby takes over' report)" = 100000
+test "$(grep -c 'standby wins' report)" = 50000
+awk '$1 == "begin" { print $4, $5, $6 }' script > given
+awk '$2 == "found" { print $4, $5, $6 }' report > found
+cmp given found
+
+# One line changes hands 100,000 times while the only head is down.
+awk 'BEGIN {
+  print "down 0.0\nappend w0 api the  line"
+  for (n = 0; n < 100000; n++) print "kill w" n "\nhandover w" n, "w" n + 1
+  print "up 0.0\nresume w100000\nread api"
+}' | timeout 60 "$PROGRAM" --script - --chains 1 > report
+grep -qx 'Broken rules: 0\.' report
+test "$(grep ' found ' report)" = '200005  found 100000 api the  line'
