@@ -143,6 +143,11 @@ fn Rehearsal.append(edit self, id: Size, service: Service, text: Text, pause_at:
 }
 
 fn Rehearsal.hand_over(edit self, from: Str, to: Str) {
+  claim spares(old @cluster, @cluster, @down)
+  claim every at in (old @happenings).size..@happenings.size {
+    if @happenings[at].1 is :waits(_, other) { is_out(old @cluster, @down, other) }
+  }
+
   dead = @known_writer(from)
   if not @dead_writers.has(dead) { fail Mistake { message: "writer {from} is alive" } }
   if @handed_over.has(dead) {
