@@ -3,6 +3,7 @@
 // Every step keeps the claims below, and guarantees.stet says what follows from them.
 import ./agreement { chains_agree, held, keeps_all, packet_agrees, reader_agrees, writer_agrees }
 import ./counter { Counter }
+import ./handover { confirms, is_unaware, line_at_head, offered_writer }
 import ./links {
   Grant, heads_hold_grants, is_remembered, links_skip_nothing, packet_keeps_links, seals_are_real,
   writer_has_grant,
@@ -164,6 +165,27 @@ pub fn Cluster.deliver(edit self, index: Size) -> Event? {
 
   claim if result is some(:tried(id, :lost(position, loss))) {
     id < @writers.size and is_true_loss(@layout, @nodes, (old @writers)[id], position, loss)
+  }
+
+  // A head gains a line only by being offered it, and then tells whoever offered it.
+  spec delivered = (old @in_flight)[index]
+  claim every position: Position {
+    if line_at_head(self, position) is some(line) and line_at_head(old self, position) != line {
+      offered_writer(delivered) == line.writer
+    }
+  }
+
+  claim every id, writer in @writers {
+    if is_unaware(self, writer) {
+      if is_unaware(old self, (old @writers)[id]) {
+        not confirms(old self, delivered, (old @writers)[id])
+      } else {
+        offered_writer(delivered) == id
+          and if sender == :writer(id) {
+            @in_flight.last() is some(reply) and confirms(self, reply, writer)
+          }
+      }
+    }
   }
 
   packet = @in_flight.swap_remove(index)

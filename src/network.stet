@@ -1,5 +1,6 @@
 // The network that scripts run on. It's perfect, except that a storage node may be down.
 import ./cluster { Cluster, Event }
+import ./handover { adds_only_own_lines, confirms, is_unaware, offered_writer, writers_know }
 import ./isolation { is_out, moves_only, spares }
 import ./log { NodeId }
 import ./messages { Address, Packet }
@@ -11,7 +12,10 @@ pub data Exchange { events: List<Event>, waits_for: Address? }
 // Lets a tick pass for this machine alone, and carries its requests and their replies.
 pub fn tick(edit cluster: Cluster, down: Set<NodeId>, machine: Address) -> Exchange {
   proved require cluster.in_flight.is_empty()
+  proved require writers_know(cluster)
   claim cluster.in_flight.is_empty()
+  claim writers_know(cluster)
+  claim adds_only_own_lines(old cluster, cluster, machine)
   claim moves_only(old cluster, cluster, machine)
   claim spares(old cluster, cluster, down)
   claim if result.waits_for is some(other) { other != machine and is_out(old cluster, down, other) }
@@ -32,6 +36,20 @@ pub fn tick(edit cluster: Cluster, down: Set<NodeId>, machine: Address) -> Excha
   while not cluster.in_flight.is_empty() {
     invariant every packet in cluster.in_flight { is_part_of(packet, machine) }
     invariant if machine is :node(_) { cluster.in_flight.is_empty() }
+    invariant machine is :counter or cluster.in_flight.size <= 1
+    invariant every packet in cluster.in_flight {
+      if offered_writer(packet) is some(id) { machine == :writer(id) and packet.from == machine }
+    }
+
+    invariant adds_only_own_lines(old cluster, cluster, machine)
+    invariant every writer in cluster.writers {
+      if is_unaware(cluster, writer) {
+        machine == :writer(writer.id)
+          and cluster.in_flight.first() is some(packet)
+          and confirms(cluster, packet, writer)
+      }
+    }
+
     invariant moves_only(old cluster, cluster, machine)
     invariant spares(old cluster, cluster, down)
     invariant every id in silent { down.has(id) and machine is not :node(_) }

@@ -1,6 +1,7 @@
 // Runs a cluster by a script. Each step lets one machine run by itself, until it has done what was
 // asked or has to wait. A paused, waiting or dead machine is one that gets no ticks.
 import ./cluster { Cluster, Event }
+import ./handover { adds_only_own_lines, changes_hands, line_at_head, writers_know }
 import ./isolation { is_out, keeps_sealing, moves_only, spares }
 import ./log { Layout, Line, NodeId, Position, Service }
 import ./messages { Address }
@@ -42,6 +43,8 @@ pub type Rehearsal {
 }
   // A step leaves no packet behind, which could move its machine during another's step.
   claim @cluster.in_flight.is_empty()
+  // A writer that's paused, waiting or dead knows whether its line has reached the head.
+  claim writers_know(@cluster)
   // Each writer has a name of its own.
   claim every name, id in @writer_ids {
     id < @cluster.writers.size and every other, other_id in @writer_ids {
@@ -94,6 +97,15 @@ fn Rehearsal.take_step(edit self, step: Step) {
     if @happenings[at].1 is :waits(_, other) { is_out(before, old @down, other) }
   }
 
+  // Rule 4. A dead writer's line that hasn't reached a head never will, so it can be sent again.
+  claim every id in old @dead_writers { @dead_writers.has(id) }
+  claim every id in old @handed_over { @handed_over.has(id) }
+  claim every position: Position {
+    if line_at_head(@cluster, position) is some(line) and (old @dead_writers).has(line.writer) {
+      line_at_head(before, position) == line
+    }
+  }
+
   match step {
     :append(name, service, text, pause_at) => {
       length = @cluster.layout.length
@@ -137,12 +149,29 @@ fn Rehearsal.take_step(edit self, step: Step) {
 }
 
 fn Rehearsal.append(edit self, id: Size, service: Service, text: Text, pause_at: Size? = none) {
+  claim is_turn_of(old self, self, :writer(id))
+  claim @cluster.given
+    == old @cluster.given
+      + [Line { writer: id, number: (old @cluster).writers[id].receipts.size, service, text }]
+
   @submitted.push(Line { writer: id, number: @cluster.writers[id].receipts.size, service, text })
   @cluster.append(id, service, text)
   @run(:writer(id), pause_at)
 }
 
 fn Rehearsal.hand_over(edit self, from: Str, to: Str) {
+  // Rules 4, 10 and 11. A dead writer's line changes hands once, and is sent again exactly if no
+  // head has it.
+  claim if succeeds {
+    (old @writer_ids).get(from) is some(giver)
+      and (old @dead_writers).has(giver)
+      and not (old @handed_over).has(giver)
+      and @handed_over.has(giver)
+      and (old @cluster).writers[giver].stage is :asking(unfinished) | :writing(unfinished, _)
+      and @writer_ids.get(to) is some(taker)
+      and changes_hands(old @cluster, @cluster, unfinished, taker)
+  }
+
   claim spares(old @cluster, @cluster, @down)
   claim every at in (old @happenings).size..@happenings.size {
     if @happenings[at].1 is :waits(_, other) { is_out(old @cluster, @down, other) }
@@ -194,13 +223,8 @@ fn Rehearsal.is_down(self, id: NodeId) -> Bool {
 
 // Gives this machine ticks until it's done, pauses or waits.
 fn Rehearsal.run(edit self, machine: Address, pause_at: Size? = none) {
-  claim moves_only(old @cluster, @cluster, machine)
-  claim spares(old @cluster, @cluster, @down)
-  claim every at in (old @happenings).size..@happenings.size {
-    if @happenings[at].1 is :waits(_, other) {
-      other != machine and is_out(old @cluster, @down, other)
-    }
-  }
+  claim is_turn_of(old self, self, machine)
+  claim @cluster.given == old @cluster.given
 
   for _ in 0..@ticks_to_finish() {
     invariant adds_no_wait(old @happenings, @happenings)
@@ -261,6 +285,18 @@ fn Rehearsal.note_repair(edit self, write: Repair) {
 
 fn Rehearsal.note(edit self, take happening: Happening) {
   @happenings.push((@line_number, happening))
+}
+
+// Only this machine has moved, and it has waited only for another that was out.
+spec fn is_turn_of(before: Rehearsal, after: Rehearsal, machine: Address) -> Bool {
+  moves_only(before.cluster, after.cluster, machine)
+    and adds_only_own_lines(before.cluster, after.cluster, machine)
+    and spares(before.cluster, after.cluster, before.down)
+    and every at in before.happenings.size..after.happenings.size {
+      if after.happenings[at].1 is :waits(_, other) {
+        other != machine and is_out(before.cluster, before.down, other)
+      }
+    }
 }
 
 spec fn adds_no_wait(before: [(Size, Happening)], after: [(Size, Happening)]) -> Bool {
