@@ -2,7 +2,9 @@
 // any order: whatever is lost, repeated or late, whoever dies, and however often the counter
 // restarts.
 import ./agreement { held, keeps_all }
+import ./catch_up { has_caught_up }
 import ./cluster { Cluster }
+import ./handover { line_at_head }
 import ./log { Line, NodeId, Position, Service }
 import ./reader { has_no_repeats }
 import ./writer { Receipt }
@@ -163,4 +165,49 @@ pub proof fn lines_keep_their_order(
       and earlier.line.writer == later.line.writer {
     one < other
   }
+}
+
+// Rule 10. A read that has caught up has found each of its lines that a head held earlier, as it
+// does one that a handover didn't send again.
+pub proof fn later_reads_find_stored_lines(
+  earlier: Cluster,
+  later: Cluster,
+  id: Size,
+  position: Position,
+  line: Line,
+) {
+  require leads_to(earlier, later), line_at_head(earlier, position) == line
+  require id < later.readers.size, has_caught_up(later.counter, later.readers[id])
+
+  spec reader = later.readers[id]
+  claim if reader.service is none or reader.service == line.service {
+    reader.lines().has((position, line))
+  }
+
+  if reader.service is none or reader.service == line.service {
+    counter_hides_no_line(later, reader.service, position)
+    readers_find_their_lines(later, id, position, line)
+  }
+}
+
+// Rule 10. It has also found each of its lines that was given to a writer that was idle since, as
+// one that a handover sent again is.
+pub proof fn later_reads_find_finished_lines(
+  earlier: Cluster,
+  later: Cluster,
+  id: Size,
+  line: Line,
+) {
+  require leads_to(earlier, later), earlier.given.has(line)
+  require earlier.writers.get(line.writer) is some(writer) and writer.stage is :idle
+  require id < later.readers.size, has_caught_up(later.counter, later.readers[id])
+
+  spec reader = later.readers[id]
+  claim if reader.service is none or reader.service == line.service {
+    any position: Position { reader.lines().has((position, line)) }
+  }
+
+  no_line_is_dropped(earlier, line, 0)
+  position = earlier.writers[line.writer].receipts[line.number].position
+  later_reads_find_stored_lines(earlier, later, id, position, line)
 }

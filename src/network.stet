@@ -1,4 +1,5 @@
 // The network that scripts run on. It's perfect, except that a storage node may be down.
+import ./catch_up { is_catching_up, is_under_way, will_catch_up }
 import ./cluster { Cluster, Event }
 import ./handover { adds_only_own_lines, confirms, is_unaware, offered_writer, writers_know }
 import ./isolation { is_out, moves_only, spares }
@@ -19,6 +20,16 @@ pub fn tick(edit cluster: Cluster, down: Set<NodeId>, machine: Address) -> Excha
   claim moves_only(old cluster, cluster, machine)
   claim spares(old cluster, cluster, down)
   claim if result.waits_for is some(other) { other != machine and is_out(old cluster, down, other) }
+
+  // A reader that isn't kept waiting has learned how far the log goes.
+  spec was_under_way = machine is :reader(reader) and is_under_way(old cluster, reader)
+  claim if was_under_way and machine is :reader(id) and result.waits_for is none {
+    is_catching_up(cluster.counter, cluster.readers[id])
+  }
+
+  claim if machine is :reader(id) {
+    cluster.readers[id].service == (old cluster).readers[id].service
+  }
 
   // A down node is given nothing to answer.
   claim before Cluster.deliver(state, index) {
@@ -48,6 +59,10 @@ pub fn tick(edit cluster: Cluster, down: Set<NodeId>, machine: Address) -> Excha
           and cluster.in_flight.first() is some(packet)
           and confirms(cluster, packet, writer)
       }
+    }
+
+    invariant if was_under_way and machine is :reader(id) and waits_for is none {
+      will_catch_up(cluster, cluster.readers[id])
     }
 
     invariant moves_only(old cluster, cluster, machine)

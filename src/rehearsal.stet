@@ -1,5 +1,6 @@
 // Runs a cluster by a script. Each step lets one machine run by itself, until it has done what was
 // asked or has to wait. A paused, waiting or dead machine is one that gets no ticks.
+import ./catch_up { has_caught_up, is_under_way }
 import ./cluster { Cluster, Event }
 import ./handover { adds_only_own_lines, changes_hands, line_at_head, writers_know }
 import ./isolation { is_out, keeps_sealing, moves_only, spares }
@@ -103,6 +104,17 @@ fn Rehearsal.take_step(edit self, step: Step) {
   claim every position: Position {
     if line_at_head(@cluster, position) is some(line) and (old @dead_writers).has(line.writer) {
       line_at_head(before, position) == line
+    }
+  }
+
+  // Rule 10. A read that finishes has got to the end of what it asked for.
+  claim if step is :read(service) {
+    every at in (old @happenings).size..@happenings.size {
+      if @happenings[at].1 is :finished(id, _) {
+        @cluster.readers.get(id) is some(reader)
+          and reader.service == service
+          and has_caught_up(@cluster.counter, reader)
+      }
     }
   }
 
@@ -223,11 +235,24 @@ fn Rehearsal.is_down(self, id: NodeId) -> Bool {
 
 // Gives this machine ticks until it's done, pauses or waits.
 fn Rehearsal.run(edit self, machine: Address, pause_at: Size? = none) {
+  proved require if machine is :reader(id) { is_under_way(@cluster, id) }
   claim is_turn_of(old self, self, machine)
   claim @cluster.given == old @cluster.given
+  claim every at in (old @happenings).size..@happenings.size {
+    if @happenings[at].1 is :finished(id, _) {
+      machine == :reader(id)
+        and @cluster.readers.get(id) is some(reader)
+        and reader.service == (old @cluster).readers[id].service
+        and has_caught_up(@cluster.counter, reader)
+    }
+  }
 
   for _ in 0..@ticks_to_finish() {
-    invariant adds_no_wait(old @happenings, @happenings)
+    invariant adds_no_ending(old @happenings, @happenings)
+    invariant if machine is :reader(id) {
+      is_under_way(@cluster, id)
+        and @cluster.readers[id].service == (old @cluster).readers[id].service
+    }
 
     exchange = network.tick(edit @cluster, @down, machine)
     for event in exchange.events { @record(event) }
@@ -257,7 +282,7 @@ fn Rehearsal.ticks_to_finish(self) -> Int {
 }
 
 fn Rehearsal.record(edit self, event: Event) {
-  claim adds_no_wait(old @happenings, @happenings)
+  claim adds_no_ending(old @happenings, @happenings)
 
   match event {
     :granted(ticket) => {
@@ -299,8 +324,11 @@ spec fn is_turn_of(before: Rehearsal, after: Rehearsal, machine: Address) -> Boo
     }
 }
 
-spec fn adds_no_wait(before: [(Size, Happening)], after: [(Size, Happening)]) -> Bool {
+// No wait or finished read has been noted.
+spec fn adds_no_ending(before: [(Size, Happening)], after: [(Size, Happening)]) -> Bool {
   every at, (_, happening) in after {
-    if happening is :waits(_, _) { at < before.size and before[at].1 is :waits(_, _) }
+    if happening is :waits(_, _) | :finished(_, _) {
+      at < before.size and before[at].1 == happening
+    }
   }
 }
