@@ -190,8 +190,8 @@ pub proof fn later_reads_find_stored_lines(
   }
 }
 
-// Rule 10. It has also found each of its lines that was given to a writer that was idle since, as
-// one that a handover sent again is.
+// Rule 10. It has also found each of its lines that was given to a writer that has since been
+// idle, as it does one that a handover sent again.
 pub proof fn later_reads_find_finished_lines(
   earlier: Cluster,
   later: Cluster,
@@ -207,6 +207,7 @@ pub proof fn later_reads_find_finished_lines(
     any position: Position { reader.lines().has((position, line)) }
   }
 
+  // An idle writer's lines are all at their heads, so this is the case above.
   no_line_is_dropped(earlier, line, 0)
   position = earlier.writers[line.writer].receipts[line.number].position
   later_reads_find_stored_lines(earlier, later, id, position, line)

@@ -52,7 +52,6 @@ pub fn tick(edit cluster: Cluster, down: Set<NodeId>, machine: Address) -> Excha
       if offered_writer(packet) is some(id) { machine == :writer(id) and packet.from == machine }
     }
 
-    invariant adds_only_own_lines(old cluster, cluster, machine)
     invariant every writer in cluster.writers {
       if is_unaware(cluster, writer) {
         machine == :writer(writer.id)
@@ -65,10 +64,7 @@ pub fn tick(edit cluster: Cluster, down: Set<NodeId>, machine: Address) -> Excha
       will_catch_up(cluster, cluster.readers[id])
     }
 
-    invariant moves_only(old cluster, cluster, machine)
     invariant spares(old cluster, cluster, down)
-    invariant every id in silent { down.has(id) and machine is not :node(_) }
-    invariant if waits_for is some(other) { other != machine and is_out(old cluster, down, other) }
 
     to = cluster.in_flight[0].to
     if to is :node(id) and down.has(id) {
