@@ -75,7 +75,8 @@ visits every machine and packet, so extreme options are slow: `--delay 10000` ta
 | `append WRITER SERVICE TEXT` | A new or idle writer appends the line, taking another position whenever it loses one |
 | `begin WRITER N SERVICE TEXT` | The same, but it pauses once it has a position and N nodes have confirmed it. N is less than the chain's length |
 | `resume WRITER` | A paused or waiting writer goes on to the end |
-| `kill WRITER` | It dies, and can't be named again |
+| `kill WRITER` | It dies, and can't be named again, except as OLD in a `handover` |
+| `handover OLD NEW` | NEW, a new or idle writer, takes the line of OLD, which was killed while paused or waiting, and appends it as its own. OLD can hand it over only once |
 | `restart` | The counter restarts, and seals every head that's up. If any is down, it waits |
 | `resume counter` | It tries the unsealed heads again |
 | `down 1.2`, `up 1.2` | The node stops or starts answering. It keeps what it holds, and what's sent to it meanwhile is lost |
@@ -84,6 +85,9 @@ visits every machine and packet, so extreme options are slow: `--delay 10000` ta
 Writers and services are words of ASCII letters, digits, `-` and `_`, and no writer is `counter`.
 TEXT is the rest of the line. The network is perfect. A machine that needs a down node, or a counter
 that's still sealing, waits, and its step ends. A waiting reader never goes on, and lists no lines.
+
+If OLD's line has already reached the head of its chain, readers will complete it, so NEW doesn't
+append it a second time. A row says where it is, and it stays there under OLD's name.
 
 This is test/night.txt, and what `tmp/main --script test/night.txt` prints:
 
@@ -132,6 +136,7 @@ Broken rules: 0.
 A position whose tail is empty is printed as `(unfinished)`. The first step that's malformed or
 doesn't fit is named on standard error as `line N`, and there's no report. 100,000 appends and a
 read take about a second, and a million about 9 seconds and 1.5 GB. Every read is kept to the end.
+100,000 handovers and a read take about a second too, and a million about 14 seconds and 3.6 GB.
 
 ## What's proved
 These hold for any number of machines, whichever packets are lost, repeated or late, whichever
@@ -160,18 +165,24 @@ These are proved of a single step, by claims on the function that takes it.
 - A reader that hears that the tail is empty starts a repair if its patience has run out. No node
   refuses junk, and a repair moves on whenever the next node says what it holds. A counter that has
   finished sealing answers every client.
-- A script's step changes no writer but the one that it names, and no earlier reader. Only `restart`
-  and `resume counter` restart the counter or get on with its sealing. `kill`, `down` and `up`
-  change no machine, and no step leaves a packet in flight.
+- A script's step changes no writer but the live one that it names, and no earlier reader. Only
+  `restart` and `resume counter` restart the counter or get on with its sealing. `kill`, `down` and
+  `up` change no machine, and no step leaves a packet in flight.
 - From a node's `down` until its `up`, no packet is delivered to it, and it stays exactly as it was.
 - A step is recorded as waiting only for a node that's down, or a counter that was already sealing.
   So with every node up and the counter serving, none is, whichever writers are paused or dead.
+- A handover takes a dead writer's unfinished line, and only once. If no head holds that line, NEW
+  is given one with the same service and text, and if one does, nobody is given anything. No step
+  puts a dead writer's line at a head. So handovers never put a line in the log twice.
+- A read that's recorded as finished has found each of its lines that any head holds. With the rules
+  above, it finds a line that was handed over, once the writer that took it is idle again.
 
 ## Where the proofs stop
 - **They don't say that anything gets done.** That a dead writer blocks nobody, so that readers get
   to the end and the other writers finish, is tested, and checked in every run.
 - **They don't say that a script's step does what it asks.** That it ends is checked in every run.
-  Parsing it, where a writer pauses, refusing a dead writer and the other rows are only tested.
+  Parsing it, where a writer pauses, refusing a dead writer, accepting every handover that fits and
+  the other rows are only tested.
 - **They don't say that links save any reading.** A link to the position just before would satisfy
   them. That it leads to its service's previous position is only tested.
 - **They end at the simulator's record.** Turning it into the report is only tested, and so are the
@@ -189,7 +200,8 @@ which the readers get nowhere, or in which new positions keep being handed out.
 
 A script's run is audited against rules 1 to 5 and 7, but may leave chains half-written and machines
 paused or waiting. Each finished read has to have found its lines, as far as the log went then. A
-step that neither ends nor waits is stopped, and breaks rule 9.
+dead writer's copy of a line that was handed over has to be where the handover said, or nowhere if
+it was appended again. A step that neither ends nor waits is stopped, and breaks rule 9.
 
 ## What's tested
 The tests use scripted failures, generated settings and generated orders of steps. Each table of the
@@ -198,7 +210,7 @@ scripts in test/ run the built program on 100,000 lines, check its incidents, re
 against the log that it prints, and take its output away.
 
 Generated scripts are compared, row by row, with the plain model in src/model.tests, and
-test/large_script.sh rehearses 100,000 lines.
+test/large_script.sh rehearses 100,000 lines and 100,000 handovers.
 
 ## Where things are
 | In src/ | What it has |
@@ -207,7 +219,7 @@ test/large_script.sh rehearses 100,000 lines.
 | chain_write, lookup, timer | Writing a chain, reading or repairing a position, and sending again |
 | log, messages | Entries, links, chains and packets |
 | cluster | All the machines, and the steps that they can take |
-| agreement, once, links, rounds, order, record, isolation, guarantees | The proofs |
+| agreement, once, links, rounds, order, record, isolation, handover, catch_up, guarantees | The proofs |
 | simulator, workload | A random run |
 | script, rehearsal, network | A script's steps, running them, and the network that they run on |
 | settings, audit, report, names, main | The command |
