@@ -23,8 +23,8 @@
 8. A script's step moves only the writer, reader or counter that it's about, and a down node answers
    nothing and gains nothing.
 9. With every node up and the counter serving, no step waits, whichever writers are paused or dead.
-10. Once a line has been handed over and the writer that took it is idle again, every later read that
-    finishes finds the line, if it reads the whole log or that line's service.
+10. Once a line has been handed over and the writer that took it is idle again, every later read
+    that finishes finds the line, if it reads the whole log or that line's service.
 11. A line changes hands with its service and text intact.
 
 Rules 1 to 5 and 7 hold whatever the script. Rule 9 is what rule 6 asks of one, and what a script
