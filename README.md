@@ -145,48 +145,55 @@ src/guarantees.stet states them.
 
 - A position that has been read never changes, and all readers read the same thing there.
 - No node holds anything but what the head of the chain holds, and by the time that a position has
-  been read, the whole chain holds it. By a claim in src/log.stet, a chain's nodes are all
-  different, and position p is on chain p mod the number of chains.
+  been read, the whole chain holds it.
+- A chain's nodes are all different, and position p is on chain p mod the number of chains. This
+  claim is in src/log.stet.
 - No two writers are told that they won the same position, and whoever reads a position that a
   writer won finds that writer's line.
-- No line is stored at two positions. A line is known by its writer and its number.
+- No line is stored at two positions. Text that's appended again counts as another line, even if a
+  handover does it, so handovers have a rule of their own below.
 - Every link leads backward, and skips no line of its service. The counter never says that a service
   ends before one of its lines.
-- As far as a reader has got, it has found all the lines that it's after and no others. It reads no
-  position twice, and lists each line once, in the log's order.
+- Once a reader has finished a pass over the log, it has found all the lines that it's after in that
+  part, and no others. It reads no position twice, and lists each line once, in the log's order.
 - Every stored line is one that its writer was given, with the same service and text. A writer's
   lines are in the order that it was given them, and once it's idle, they're all in the log.
 
-These are proved of a single step, by claims on the function that takes it.
+These are proved of each packet that's delivered.
 
-- When the simulator delivers a packet, it records a repair exactly if a reader gave a node a value
-  that it lacked, with the right reader, node, position and value. It records a lost position,
-  once, exactly if a writer gave one up, and the head bears out the reason and the winner.
 - A reader that hears that the tail is empty starts a repair if its patience has run out. No node
   refuses junk, and a repair moves on whenever the next node says what it holds. A counter that has
   finished sealing answers every client.
-- A script's step changes no writer but the live one that it names, and no earlier reader. Only
+- A run without a script records a repair exactly if a reader gave a node a value that it lacked,
+  with the right reader, node, position and value. It records each position that a writer gives up,
+  once, with the true reason and winner, and records no other as lost.
+
+These are proved of each step of a script.
+
+- A step changes no writer but the live one that it names, and no earlier reader. Only
   `restart` and `resume counter` restart the counter or get on with its sealing. `kill`, `down` and
   `up` change no machine, and no step leaves a packet in flight.
 - From a node's `down` until its `up`, no packet is delivered to it, and it stays exactly as it was.
 - A step is recorded as waiting only for a node that's down, or a counter that was already sealing.
   So with every node up and the counter serving, none is, whichever writers are paused or dead.
-- A handover takes a dead writer's unfinished line, and only once. If no head holds that line, NEW
-  is given one with the same service and text, and if one does, nobody is given anything. No step
-  puts a dead writer's line at a head. So handovers never put a line in the log twice.
-- A read that's recorded as finished has found each of its lines that any head holds. With the rules
-  above, it finds a line that was handed over, once the writer that took it is idle again.
+- A handover never puts a line in the log twice. Only a dead writer's unfinished line is handed
+  over, and only once. If it hasn't reached a head, OLD's copy never will, and NEW is given the same
+  service and text to append. If it has, nothing is appended, and it still counts as OLD's line, so
+  it may stay half-written until it's read.
+- A read that finishes has found each line that it's after and that had reached a head by then. So
+  it finds a line that was handed over, if the writer that took it was idle again before the read.
 
 ## Where the proofs stop
 - **They don't say that anything gets done.** That a dead writer blocks nobody, so that readers get
   to the end and the other writers finish, is tested, and checked in every run.
 - **They don't say that a script's step does what it asks.** That it ends is checked in every run.
-  Parsing it, where a writer pauses, refusing a dead writer, accepting every handover that fits and
-  the other rows are only tested.
+  The rest is only tested: parsing it, accepting it exactly if it fits, pausing in the right place,
+  and that `kill` kills the writer and `handover` starts a handover.
 - **They don't say that links save any reading.** A link to the position just before would satisfy
   them. That it leads to its service's previous position is only tested.
-- **They end at the simulator's record.** Turning it into the report is only tested, and so are the
-  exit statuses, the totals, and the incidents other than lost positions.
+- **They don't cover what's printed.** The report, its totals and the exit statuses are only tested.
+  So is recording any event that isn't named above. In a script, that includes the repairs, the
+  positions won and lost, and the position at which a handover says that its line already is.
 - **They assume that storage nodes keep what they hold,** that the counter keeps the number of its
   restarts, and that no packet is forged or damaged. They don't rule out a panic.
 
