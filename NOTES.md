@@ -1,16 +1,11 @@
 # Notes
 
 ## Open questions about the spec
-- **What should `handover` do with a line that has already reached the head of its chain,** as after
-  `begin ann 1 api one` and `kill ann`? The ticket has NEW append it, and leaves OLD's position to
-  the readers. But they complete that entry (rule 2), so the line would be in the log twice (rule
-  4). Rule 4 is kept: NEW takes the line over, appends nothing and stays idle, and a second row says
-  where the line is. It stays there under OLD's name, and reads find it once. Would you rather have
-  the step refused, or let rule 4 allow the second copy?
+None.
 
 ## Rules that must always hold
 1. A position that has been read, as an entry or as junk, never changes, and every reader reads the
-   same thing there.
+   same thing there, however many reads a script has.
 2. A half-written entry is completed from the head of its chain: no node ever holds anything but
    what the head holds.
 3. Only one writer wins a position, even if the counter hands it out twice, and a line that a writer
@@ -26,6 +21,9 @@
 10. Once a line has been handed over and the writer that took it is idle again, every later read
     that finishes finds the line, if it reads the whole log or that line's service.
 11. A line changes hands with its service and text intact.
+12. No character of a line's text is ever left out of the report. Each is printed as itself or as
+    U+FFFD, and none can start a new row.
+13. No step is ever skipped, or taken for text, because a CR came before it.
 
 Rules 1 to 5 and 7 hold whatever the script. Rule 9 is what rule 6 asks of one, and what a script
 leaves unfinished breaks no rule.
@@ -62,7 +60,7 @@ leaves unfinished breaks no rule.
 - Any option but `--chains` and `--chain-length` is refused beside `--script`, even at its default.
 - Words are separated, and lines trimmed, by ASCII white space, so a step or a comment may be
   indented. CR LF and a byte-order mark are accepted. A step that isn't UTF-8 is malformed.
-- A control character in TEXT, even a tab, is printed as U+FFFD, as in any of the tables.
+- A tab inside TEXT is printed as a tab. Any other control character is printed as U+FFFD.
 - Names are case-sensitive, and a service may be called `counter`. An idle writer may be killed.
 - A `begin` that has to wait before its pause loses the pause, since `resume` goes on to the end.
 - `handover` goes by what OLD had been told: its line is at the head once any node has confirmed it.
