@@ -512,6 +512,43 @@ test "a line that's handed over from a head is in the log once" with scenarios {
   expect_report(script, report)
 }
 
+test "direction marks in a line's text are printed as typed" with scenarios {
+  script = """
+    append ann api a\u{200f}b
+    append ann api \u{200e}
+    begin bob 0 billing \u{61c}12/3 \u{5e9}\u{5d5}\u{5dc}\u{5dd} \u{200f}
+    kill bob
+    handover bob cy
+    read
+
+    """
+  report = """
+    Steps
+    step  what
+       1  writer ann wins position 0
+       2  writer ann wins position 1
+       3  writer bob pauses at position 2
+       5  writer cy takes over writer bob's line
+       5  writer cy wins position 3
+       6  position 2: filled with junk on 2.0 2.1 2.2
+       6  found 0 api a\u{200f}b
+       6  found 1 api \u{200e}
+       6  found 3 billing \u{61c}12/3 \u{5e9}\u{5d5}\u{5dc}\u{5dd} \u{200f}
+       6  positions read: 4
+
+    Log
+    position  link  writer  service  line
+           0     -     ann  api      a\u{200f}b
+           1     0     ann  api      \u{200e}
+           2                (junk)
+           3     2      cy  billing  \u{61c}12/3 \u{5e9}\u{5d5}\u{5dc}\u{5dd} \u{200f}
+
+    Broken rules: 0.
+
+    """
+  expect_report(script, report)
+}
+
 test "an empty script has an empty report" with scenarios {
   expect_report(each("", "\n# Nothing yet.\n"), "Steps: none\n\nLog: none\n\nBroken rules: 0.\n")
 }
