@@ -13,6 +13,15 @@ pub fn rehearse(script: Str, chains: Layout = layout) -> Transcript {
   rehearsal.into_transcript()
 }
 
+// Appends this text without parsing it, and reads it back.
+pub fn rehearse_with_text(text: Str) -> Transcript {
+  var rehearsal = Rehearsal.new(layout)
+  rehearsal.line_number += 1
+  rehearsal.take_step(:append("ann", "api", text, none))
+  rehearsal.take_line("read")
+  rehearsal.into_transcript()
+}
+
 // What the script's last line did.
 fn last_step(script: Str) -> List<Happening> {
   rehearse(script).happenings

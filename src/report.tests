@@ -149,4 +149,42 @@ test "a finished read lists its lines in the log's order, though it found them b
     == ["4 found 0 s x", "4 found 2 s z\u{fffd}!", "4 positions read: 2"]
 }
 
+// The characters that README.md says are printed as U+FFFD.
+fn is_replaced(character: Char) -> Bool {
+  Int(character) is 0..=0x1f | 0x7f..=0x9f | 0x2028..=0x202e | 0x2066..=0x2069 | 0x10fe80..=0x10feff
+}
+
+// Rule 12. It's tried on any text, even one that a script couldn't give.
+fn expect_printed_whole(characters: [Char]) {
+  var text = "", printed = ""
+  for character in characters {
+    text.push_char(character)
+    printed.push_char(if is_replaced(character) { '\u{fffd}' } else { character })
+  }
+
+  expect scripted_run(rehearsal.rehearse_with_text(text)) == """
+    Steps
+    step  what
+       1  writer ann wins position 0
+       2  found 0 api {printed}
+       2  positions read: 1
+
+    Log
+    position  link  writer  service  line
+           0     -     ann  api      {printed}
+
+
+    """
+}
+
+test "every character of a text is printed, as itself or as U+FFFD" {
+  plane = each(0..=16)
+  codes = List.filled_by(0x10000, at => u32(plane * 0x10000 + at))
+  expect_printed_whole(codes.filter_map(code => Char.of(code)))
+}
+
+test "so is one that's alone, first or last" (first: Char, rest: List<Char>) {
+  expect_printed_whole([first] + rest)
+}
+
 expect scripted_run(rehearsal.rehearse("down 0.0")) == "Steps: none\n\nLog: none\n\n"
