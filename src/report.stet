@@ -1,5 +1,5 @@
 // Turns a run's record into text.
-import unicode { Align }
+import ./columns
 import ./log { Position, Service }
 import ./messages { Address }
 import ./names { Names }
@@ -16,7 +16,7 @@ pub fn one_service(run: Run, service: Service) -> Text {
   reader = run.readers.first_where(each => each.service == service)
     else panic("every service has a reader")
   rows: List<List<Text>> = reader.lines().map(((position, line)) => ["{position}", line.text])
-  unicode.format_table(rows, [Align.right])
+  columns.format(rows, number_columns: 1)
 }
 
 pub fn scripted_run(transcript: Transcript) -> Text {
@@ -26,7 +26,7 @@ pub fn scripted_run(transcript: Transcript) -> Text {
 // A titled table, whose first `number_columns` columns are aligned right.
 fn section(title: Str, header: List<Text>, number_columns: Size, rows: List<List<Text>>) -> Text {
   if rows.is_empty() { return "{title}: none\n" }
-  "{title}\n{unicode.format_table([header] + rows, List.filled(number_columns, Align.right))}"
+  "{title}\n{columns.format([header] + rows, number_columns)}"
 }
 
 fn incidents(run: Run) -> Text {
