@@ -86,6 +86,13 @@ Writers and services are words of ASCII letters, digits, `-` and `_`, and no wri
 TEXT is the rest of the line. The network is perfect. A machine that needs a down node, or a counter
 that's still sealing, waits, and its step ends. A waiting reader never goes on, and lists no lines.
 
+TEXT is printed as typed, with its tabs and the direction marks U+200E, U+200F and U+061C. Only
+these characters are printed as U+FFFD:
+- the other control characters, U+0000 to U+001F and U+007F to U+009F, such as a color code's escape
+- the line and paragraph separators, U+2028 and U+2029
+- the direction embeddings, overrides and isolates, U+202A to U+202E and U+2066 to U+2069
+- U+10FE80 to U+10FEFF, private-use characters that Stet keeps for bytes that aren't UTF-8
+
 If OLD's line has already reached the head of its chain, readers will complete it, so NEW doesn't
 append it a second time. A row says where it is, and it stays there under OLD's name.
 

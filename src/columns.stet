@@ -49,8 +49,8 @@ fn printable(character: Char) -> Char {
   claim result is not '\n'..='\r' | '\u{1c}'..='\u{1e}' | '\u{85}' | '\u{2028}' | '\u{2029}'
 
   // Unlike an override, a direction mark acts only as an invisible letter would.
-  is_mark = character is '\u{200e}' | '\u{200f}' | '\u{61c}'
-  if character.is_unsafe_to_print() and not is_mark { '\u{fffd}' } else { character }
+  is_harmless = character is '\t' | '\u{200e}' | '\u{200f}' | '\u{61c}'
+  if character.is_unsafe_to_print() and not is_harmless { '\u{fffd}' } else { character }
 }
 
 test "columns are as wide as their widest cells, and no row ends in padding" {

@@ -549,6 +549,36 @@ test "direction marks in a line's text are printed as typed" with scenarios {
   expect_report(script, report)
 }
 
+test "a tab inside a line's text is printed, but not an escape or an override" with scenarios {
+  script = """
+    append ann api \tGET\t/x\t\t200\t
+    append bob db \u{1b}[31mfailed\u{1b}[0m\t\u{202e}end\u{200f}
+    read
+    read db
+
+    """
+  report = """
+    Steps
+    step  what
+       1  writer ann wins position 0
+       2  writer bob wins position 1
+       3  found 0 api GET\t/x\t\t200
+       3  found 1 db \u{fffd}[31mfailed\u{fffd}[0m\t\u{fffd}end\u{200f}
+       3  positions read: 2
+       4  found 1 db \u{fffd}[31mfailed\u{fffd}[0m\t\u{fffd}end\u{200f}
+       4  positions read: 1
+
+    Log
+    position  link  writer  service  line
+           0     -     ann  api      GET\t/x\t\t200
+           1     -     bob  db       \u{fffd}[31mfailed\u{fffd}[0m\t\u{fffd}end\u{200f}
+
+    Broken rules: 0.
+
+    """
+  expect_report(script, report)
+}
+
 test "an empty script has an empty report" with scenarios {
   expect_report(each("", "\n# Nothing yet.\n"), "Steps: none\n\nLog: none\n\nBroken rules: 0.\n")
 }

@@ -145,13 +145,15 @@ test "a script's steps and log call the writers by their names" {
 
 test "a finished read lists its lines in the log's order, though it found them backward" {
   text = scripted_run(rehearsal.rehearse("append a s x;append a t y;append a s z\t!;read s"))
-  expect rows_of(text, "Steps")[3..]
-    == ["4 found 0 s x", "4 found 2 s z\u{fffd}!", "4 positions read: 2"]
+  expect text.lines()[5..8]
+    == ["   4  found 0 s x", "   4  found 2 s z\t!", "   4  positions read: 2"]
 }
 
 // The characters that README.md says are printed as U+FFFD.
 fn is_replaced(character: Char) -> Bool {
-  Int(character) is 0..=0x1f | 0x7f..=0x9f | 0x2028..=0x202e | 0x2066..=0x2069 | 0x10fe80..=0x10feff
+  code = Int(character)
+  is_control = code is 0..=8 | 0xa..=0x1f | 0x7f..=0x9f
+  is_control or code is 0x2028..=0x202e | 0x2066..=0x2069 | 0x10fe80..=0x10feff
 }
 
 // Rule 12. It's tried on any text, even one that a script couldn't give.
