@@ -588,6 +588,40 @@ test "a script may have a byte-order mark, CR LF and no last newline" with scena
   expect_report(script, night_report.utf8_lossy())
 }
 
+fn expect_stray_cr(script: Str, line: Int) {
+  stderr = "sharedlog: line {line}: it has a CR inside it, but lines have to end in LF or CR LF\n"
+  with_tool(() => {
+    expect run_command("--script -", input: script) == CommandResult { exit_code: 2, stderr }
+  })
+}
+
+test "a line with a CR inside it is malformed, even in a comment or in TEXT" with scenarios {
+  (script, line) = each(
+    ("# drill\rappend ann api one\rread\r", 1),
+    ("append ann api one\r\n\r\nappend bob api two\rappend cy api three\nread\n", 3),
+    ("read\rapi\n", 1),
+  )
+  expect_stray_cr(script, line)
+}
+
+test "a CR at either end of a line is trimmed" with scenarios {
+  report = """
+    Steps
+    step  what
+       2  writer ann wins position 0
+       4  found 0 api one
+       4  positions read: 1
+
+    Log
+    position  link  writer  service  line
+           0     -     ann  api      one
+
+    Broken rules: 0.
+
+    """
+  expect_report("# drill\r\n\rappend ann api one \r\r\n\r\nread\r", report)
+}
+
 test "the first step that's malformed or doesn't fit is named, and there's no report"
     with scenarios {
   (input, message) = each(
