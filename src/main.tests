@@ -622,6 +622,46 @@ test "a CR at either end of a line is trimmed" with scenarios {
   expect_report("# drill\r\n\rappend ann api one \r\r\n\r\nread\r", report)
 }
 
+table Phrase | written: Str {
+  append     | "append ann api one"
+  read       | "read"
+  restart    | "restart"
+  comment    | "# drill"
+  blank      | ""
+}
+
+table Ending | written: Str {
+  lf         | "\n"
+  cr_lf      | "\r\n"
+  lf_cr      | "\n\r"
+  cr         | "\r"
+  spaced_cr  | " \r\t"
+}
+
+// Rule 13.
+test "whatever ends its lines, a script is run in full or refused" (lines: List<(Phrase, Ending)>)
+    with scenarios {
+  var script = "", line_number = 1, is_line_used = false, first_shared: Int? = none
+  for (phrase, ending) in lines {
+    script.add(phrase.written + ending.written)
+    if phrase is not :blank {
+      if is_line_used { first_shared = first_shared else line_number }
+      is_line_used = true
+    }
+
+    if ending.written.has('\n') {
+      line_number += 1
+      is_line_used = false
+    }
+  }
+
+  if first_shared is some(line) { return expect_stray_cr(script, line) }
+  with_tool(() => {
+    without_cr = run_command("--script -", input: script.replace("\r", ""))
+    expect without_cr.exit_code == 0 and run_command("--script -", input: script) == without_cr
+  })
+}
+
 test "the first step that's malformed or doesn't fit is named, and there's no report"
     with scenarios {
   (input, message) = each(

@@ -21,6 +21,13 @@ const name_characters = ascii_set_where(c => c is 'a'..='z' | 'A'..='Z' | '0'..=
 
 // Returns none for a blank line or a comment.
 pub fn parse(line: [u8]) -> Step? {
+  // Rule 13. Whatever is accepted has only white space on one side of each CR.
+  claim if succeeds {
+    every at, byte in line {
+      if byte == '\r' { is_white_space(line[..at]) or is_white_space(line[at..]) }
+    }
+  }
+
   trimmed = line.trim()
   if trimmed.is_empty() or trimmed.starts_with("#") { return none }
 
@@ -51,6 +58,10 @@ pub fn parse(line: [u8]) -> Step? {
     "read" => :read(if rest.is_empty() { none } else { parse_name("a service", rest) })
     else => fail expected("append, begin, resume, kill, handover, restart, down, up or read", verb)
   }
+}
+
+spec fn is_white_space(text: [u8]) -> Bool {
+  every byte in text { byte is ' ' | '\t' | '\n' | '\r' | '\u{c}' }
 }
 
 fn cut_word(text: Str) -> (Str, Str) {
