@@ -59,7 +59,7 @@ leaves unfinished breaks no rule.
 ## Other rules for scripts
 - Any option but `--chains` and `--chain-length` is refused beside `--script`, even at its default.
 - Words are separated, and lines trimmed, by ASCII white space, so a step or a comment may be
-  indented. CR LF and a byte-order mark are accepted. A step that isn't UTF-8 is malformed.
+  indented. A byte-order mark is accepted. A step that isn't UTF-8 is malformed.
 - Names are case-sensitive, and a service may be called `counter`. An idle writer may be killed.
 - A `begin` that has to wait before its pause loses the pause, since `resume` goes on to the end.
 - `handover` goes by what OLD had been told: its line is at the head once any node has confirmed it.

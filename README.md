@@ -69,6 +69,8 @@ visits every machine and packet, so extreme options are slow: `--delay 10000` ta
 ## Rehearsing an incident
 `--script FILE` takes a step from each line of a file, or of standard input if FILE is `-`. Only
 `--chains` and `--chain-length` may go with it. Blank lines and those starting with `#` are skipped.
+Lines end only at LF, and are trimmed, so CR LF works too. A line that still holds a CR is
+malformed, even if it's a comment or the CR is in TEXT. So lines can't end in CR alone.
 
 | Step | What happens |
 |-|-|

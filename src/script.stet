@@ -29,6 +29,10 @@ pub fn parse(line: [u8]) -> Step? {
   }
 
   trimmed = line.trim()
+  if trimmed.has('\r') {
+    fail Mistake { message: "it has a CR inside it, but lines have to end in LF or CR LF" }
+  }
+
   if trimmed.is_empty() or trimmed.starts_with("#") { return none }
 
   (verb, rest) = cut_word(trimmed.utf8() else fail Mistake { message: "it isn't UTF-8" })
