@@ -1,4 +1,6 @@
+import bytes
 import ./log { Value }
+import ./report
 
 const layout = Layout { chains: 3, length: 3 }
 
@@ -140,4 +142,31 @@ test "the longest steps aren't stopped" {
   holes = List.filled_by(60, id => "begin w{id} 0 s x;").join("")
   transcript = rehearse("{holes}read;resume w0", Layout { chains: 1, length: 150 })
   expect not transcript.run.is_stuck and transcript.happenings.last() == (62, :won(0, 60))
+}
+
+// These steps `count` times over, each time with its number in place of N.
+fn repeated(steps: Str, count: Size) -> Text {
+  List.filled_by(count, number => steps.replace("N", "{number}") + ";").join("")
+}
+
+// What a rehearsal holds has to be in proportion to its script and its report, which has the log.
+fn expect_little_memory(take rehearsal: Rehearsal) {
+  held = bytes.memory_size(rehearsal) else panic("a rehearsal can be measured")
+  steps = rehearsal.line_number
+  rows = report.scripted_run(rehearsal.into_transcript()).count("\n")
+  expect held <= 4000 + 600 * (steps + rows)
+}
+
+test "reads that print almost nothing take almost no memory" {
+  busy = repeated("append a api x", 300)
+  quiet_reads = repeated("read sN", 100)
+  var rehearsal = Rehearsal.new(layout)
+  rehearsal.take_lines(
+    each(
+      repeated("append a sN x", 100) + busy + "restart;" + quiet_reads,
+      busy + "begin z 0 api x;down 0.0;" + repeated("read", 100),
+      repeated("begin bN 0 sN x;kill bN;handover bN c", 100) + quiet_reads,
+    )
+  )
+  expect_little_memory(rehearsal)
 }
