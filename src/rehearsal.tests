@@ -170,3 +170,41 @@ test "reads that print almost nothing take almost no memory" {
   )
   expect_little_memory(rehearsal)
 }
+
+// A stretch of a script, which fits after any other. Its writers' names begin with W.
+table Stretch  | steps: Str {
+  one_service  | "append WN api x"
+  two_services | "append WaN api x;append WbN db y"
+  new_services | "append WN sN x"
+  handovers    | "begin WaN 0 sN x;kill WaN;handover WaN WbN"
+  half_written | "begin WN 1 api x"
+  restarts     | "restart"
+}
+
+type Reads = whole_log | busy_service | quiet_services
+
+// With the heads down, a read waits if it comes to the hole, which is before or after the lines.
+test "nor do any others, whatever they pass over, and whether they finish or wait" (
+  stretches: [Stretch; 3],
+  reads: Reads,
+  is_hole_first: Bool,
+  are_heads_down: Bool,
+) {
+  var script = ""
+  for at, stretch in stretches {
+    script.add(repeated(stretch.steps.replace("W", "w{at}"), 40))
+  }
+
+  hole = "begin z 0 api x;"
+  script = if is_hole_first { hole + script } else { script + hole }
+  if are_heads_down { script.add("down 0.0;down 1.0;down 2.0;") }
+  read = match reads {
+    :whole_log => "read"
+    :busy_service => "read api"
+    :quiet_services => "read sN"
+  }
+
+  var rehearsal = Rehearsal.new(layout)
+  rehearsal.take_lines(script + repeated(read, 60))
+  expect_little_memory(rehearsal)
+}
