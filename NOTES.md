@@ -69,3 +69,5 @@ leaves unfinished breaks no rule.
 - A repair that gave no node a value has no row.
 - A step that neither ends nor waits is stopped, and counted as breaking rule 9. The later steps are
   left out. A broken rule names a reader by its number, counting the script's reads from 0.
+- If a position doesn't hold what it was read as, its first reader is named for all that read the
+  same there. Any that read something else is named by itself.

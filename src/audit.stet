@@ -1,7 +1,7 @@
 // Checks a run against the rules, using only its record and none of the machines' logic.
 import ./log { Line, Position, Value }
 import ./names { Names }
-import ./reader { Reader }
+import ./reader { Sighting }
 import ./rehearsal { Transcript }
 import ./simulator { Run }
 
@@ -47,7 +47,10 @@ pub fn violations(run: Run) -> List<Violation> {
 
   lines = run.lines()
   for reader in run.readers {
-    found.append(check_sightings(run, reader))
+    for sighting in reader.seen {
+      if is_misread(run, sighting) { found.push(:misread(reader.id, sighting.position)) }
+    }
+
     wanted = lines.filter(((_, line)) => reader.service is none or reader.service == line.service)
     if reader.lines() != wanted { found.push(:wrong_lines(reader.id)) }
   }
@@ -75,7 +78,9 @@ pub fn script_violations(transcript: Transcript) -> List<Violation> {
     if copies[0] is some(:entry(entry)) { lines.push((position, entry.line)) }
   }
 
-  for reader in run.readers { found.append(check_sightings(run, reader)) }
+  transcript.sightings.for_each((reader, sighting) => {
+    if is_misread(run, sighting) { found.push(:misread(reader, sighting.position)) }
+  })
 
   var held_up = Set<Size>()
   for (_, happening) in transcript.happenings {
@@ -117,31 +122,22 @@ fn check_reads(transcript: Transcript, lines: [(Position, Line)]) -> List<Violat
   var found = List<Violation>()
   by_service = lines.group_by(((_, line)) => copy line.service)
   for (_, happening) in transcript.happenings {
-    :finished(id, end) = happening else continue
-    reader = transcript.run.readers[id]
-    wanted: [(Position, Line)] = if reader.service is some(service) {
+    :finished(findings) = happening else continue
+    wanted: [(Position, Line)] = if findings.service is some(service) {
       by_service.get(service) else []
     } else {
       lines
     }
 
-    if reader.lines() != wanted[..wanted.partition_point(((position, _)) => position < end)] {
-      found.push(:wrong_lines(id))
-    }
+    count = wanted.partition_point(((position, _)) => position < findings.end)
+    if findings.lines != wanted[..count] { found.push(:wrong_lines(findings.reader)) }
   }
 
   found
 }
 
-fn check_sightings(run: Run, reader: Reader) -> List<Violation> {
-  var found = List<Violation>()
-  for sighting in reader.seen {
-    if run.value_at(sighting.position) != sighting.value {
-      found.push(:misread(reader.id, sighting.position))
-    }
-  }
-
-  found
+fn is_misread(run: Run, sighting: Sighting) -> Bool {
+  run.value_at(sighting.position) != sighting.value
 }
 
 // The `excused` writers needn't have finished.

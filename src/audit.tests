@@ -1,4 +1,6 @@
 import ./log { Entry }
+import ./reader { Reader }
+import ./reads { Findings }
 import ./samples { Scenario }
 import ./settings { Settings }
 
@@ -123,16 +125,39 @@ test "it notices what a waiting reader misread, and a false receipt" {
     == [Violation.misread(2, 2), :false_receipt(2), :out_of_turn(5)]
 }
 
+test "it notices a position that changed after reads had only passed over it" {
+  outage = each("", "down 0.2")
+  var transcript =
+    rehearsal.rehearse("read;append a s x;begin b 1 s y;restart;{outage};read t;read t")
+  expect script_violations(transcript) == []
+  for edit held in transcript.run.copies[1] { held = :junk }
+  expect script_violations(transcript) == [Violation.misread(1, 1)]
+}
+
+test "it notices each later reader that read something else than the first" {
+  var transcript = incident()
+  for reader in [3, 4] {
+    transcript.sightings.add(reader, [Sighting { position: 0, value: :junk }])
+  }
+
+  expect script_violations(transcript) == [Violation.misread(3, 0), :misread(4, 0)]
+}
+
 test "it notices a read that stopped short of a line, even one that's only at a head" {
   var transcript = incident()
-  (reader, end) = each((0, 3), (1, 3))
-  transcript.happenings.push((99, :finished(reader, end)))
+  reader = each(0, 1)
+  for edit row in transcript.happenings {
+    if edit row.1 is :finished(findings) and findings.reader == reader { findings.end = 3 }
+  }
+
   expect script_violations(transcript) == [Violation.wrong_lines(reader)]
 
   transcript = incident()
-  transcript.happenings.push((99, :finished(2, 3)))
+  lines = transcript.run.lines().filter(((position, _)) => position < 3)
+  so_far = Findings { reader: 2, service: none, lines, positions_read: 3, end: 3 }
+  transcript.happenings.push((99, :finished(so_far)))
   expect script_violations(transcript) == []
-  transcript.happenings.push((99, :finished(2, 4)))
+  transcript.happenings.push((99, :finished(Findings { ..so_far, end: 4 })))
   expect script_violations(transcript) == [Violation.wrong_lines(2)]
 }
 

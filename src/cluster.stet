@@ -114,6 +114,11 @@ pub fn Cluster.add_reader(edit self, patience: Size, service: Service? = none) -
   id
 }
 
+// Removes the reader that was added last.
+pub fn Cluster.remove_reader(edit self) -> Reader {
+  @readers.pop() else panic("there's a reader to remove")
+}
+
 // Gives an idle writer a line to append.
 pub fn Cluster.append(edit self, writer: Size, service: Service, text: Text) {
   spec line = Line { writer, number: (old @writers)[writer].receipts.size, service, text }

@@ -212,3 +212,21 @@ pub proof fn later_reads_find_finished_lines(
   position = earlier.writers[line.writer].receipts[line.number].position
   later_reads_find_stored_lines(earlier, later, id, position, line)
 }
+
+// Rules 5 and 10. A read that has caught up lists exactly the lines at the heads that it's after.
+pub proof fn finished_reads_are_exact(cluster: Cluster, id: Size) {
+  require id < cluster.readers.size, has_caught_up(cluster.counter, cluster.readers[id])
+
+  spec reader = cluster.readers[id]
+  claim every position: Position {
+    every line: Line {
+      reader.lines().has((position, line))
+        == (line_at_head(cluster, position) == line
+          and (reader.service is none or reader.service == line.service))
+    }
+  } by {
+    if line_at_head(cluster, position) == line {
+      later_reads_find_stored_lines(cluster, cluster, id, position, line)
+    }
+  }
+}

@@ -1,4 +1,5 @@
 // The network that scripts run on. It's perfect, except that a storage node may be down.
+import ./agreement { keeps_all }
 import ./catch_up { is_catching_up, is_under_way, will_catch_up }
 import ./cluster { Cluster, Event }
 import ./handover { adds_only_own_lines, confirms, is_unaware, offered_writer, writers_know }
@@ -17,6 +18,7 @@ pub fn tick(edit cluster: Cluster, down: Set<NodeId>, machine: Address) -> Excha
   claim cluster.in_flight.is_empty()
   claim writers_know(cluster)
   claim adds_only_own_lines(old cluster, cluster, machine)
+  claim cluster.layout == old cluster.layout and keeps_all(old cluster.nodes, cluster.nodes)
   claim moves_only(old cluster, cluster, machine)
   claim spares(old cluster, cluster, down)
   claim if result.waits_for is some(other) { other != machine and is_out(old cluster, down, other) }

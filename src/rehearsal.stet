@@ -2,12 +2,14 @@
 // asked or has to wait. A paused, waiting or dead machine is one that gets no ticks.
 import ./catch_up { has_caught_up, is_under_way }
 import ./cluster { Cluster, Event }
+import ./guarantees
 import ./handover { adds_only_own_lines, changes_hands, line_at_head, writers_know }
 import ./isolation { is_out, keeps_sealing, moves_only, spares }
 import ./log { Layout, Line, NodeId, Position, Service }
 import ./messages { Address }
 import ./names { Names }
 import ./network
+import ./reads { Findings, Sightings, is_complete }
 import ./script { Mistake, Step }
 import ./simulator { History, Incident, Repair, Run }
 
@@ -18,13 +20,14 @@ pub type Happening =
   | took_over(writer: Size, from: Size, stored_at: Position?)
   | waits(machine: Address, other: Address)
   | incident(Incident)
-  | repaired(List<Repair>)                 // all that a reader wrote at one position
-  | finished(reader: Size, end: Position)  // no node held anything at or after `end`
+  | repaired(List<Repair>)  // all that a reader wrote at one position
+  | finished(Findings)
 
 pub data Transcript {
   happenings: List<(Size, Happening)>,  // each with its step's line number
   names: Names,
-  run: Run,  // its history has only the submitted lines
+  sightings: Sightings,
+  run: Run,  // it has no readers, and its history has only the submitted lines
 }
 
 pub type Rehearsal {
@@ -40,12 +43,16 @@ pub type Rehearsal {
   first_fresh: Position = 0,
   submitted: List<Line> = [],
   happenings: List<(Size, Happening)> = [],
+  reads_done: Size = 0,
+  sightings: Sightings = Sightings.new(),
   is_stuck: Bool = false,
 }
   // A step leaves no packet behind, which could move its machine during another's step.
   claim @cluster.in_flight.is_empty()
   // A writer that's paused, waiting or dead knows whether its line has reached the head.
   claim writers_know(@cluster)
+  // Rule 1. What any read has seen, whether it finished or waited, is still there.
+  claim @sightings.agree_with(@cluster.layout, @cluster.nodes)
   // Each writer has a name of its own.
   claim every name, id in @writer_ids {
     id < @cluster.writers.size and every other, other_id in @writer_ids {
@@ -66,6 +73,7 @@ pub fn Rehearsal.into_transcript(take self) -> Transcript {
   Transcript {
     happenings: @happenings,
     names: :given(@writer_ids.keys()),
+    sightings: @sightings,
     run: Run.of(@cluster, History { submitted: @submitted }, @is_stuck),
   }
 }
@@ -73,7 +81,7 @@ pub fn Rehearsal.into_transcript(take self) -> Transcript {
 fn Rehearsal.take_step(edit self, step: Step) {
   spec before = old @cluster
 
-  // Rule 8. It moves no writer but the live one that it names, and no earlier reader.
+  // Rule 8. It moves no writer but the live one that it names, and leaves no reader behind.
   claim every id, writer in before.writers {
     identical(@cluster.writers.get(id), some(writer))
       or (step is :append(name, _, _, _) | :resume(name) | :handover(_, name)
@@ -81,7 +89,7 @@ fn Rehearsal.take_step(edit self, step: Step) {
         and not (old @dead_writers).has(id))
   }
 
-  claim every id, reader in before.readers { identical(@cluster.readers.get(id), some(reader)) }
+  claim identical(@cluster.readers, before.readers)
   claim if step is not :restart | :resume_counter { keeps_sealing(before, @cluster) }
   claim if step is :kill(_) | :down(_) | :up(_) { identical(@cluster, before) }
 
@@ -107,13 +115,15 @@ fn Rehearsal.take_step(edit self, step: Step) {
     }
   }
 
-  // Rule 10. A read that finishes has got to the end of what it asked for.
+  // Rules 1 and 8. What earlier reads saw and found stays as it was.
+  claim @sightings.includes(old @sightings)
+  claim keeps_notes(old @happenings, @happenings)
+
+  // Rules 5 and 10. A read that finishes has found all that it asked for.
   claim if step is :read(service) {
     every at in (old @happenings).size..@happenings.size {
-      if @happenings[at].1 is :finished(id, _) {
-        @cluster.readers.get(id) is some(reader)
-          and reader.service == service
-          and has_caught_up(@cluster.counter, reader)
+      if @happenings[at].1 is :finished(findings) {
+        findings.service == service and is_complete(findings, @cluster)
       }
     }
   }
@@ -156,8 +166,38 @@ fn Rehearsal.take_step(edit self, step: Step) {
       if not @is_down(id) { fail Mistake { message: "node {id.name()} is already up" } }
       @down.swap_remove(id)
     }
-    :read(service) => @run(:reader(@cluster.add_reader(patience: 0, service: service)))
+    :read(service) => @read(service)
   }
+}
+
+// Lets a new reader run, and keeps only what the report and the audit need of it.
+fn Rehearsal.read(edit self, service: Service?) {
+  claim identical(@cluster.readers, old @cluster.readers)
+  claim identical(@cluster.writers, old @cluster.writers)
+  claim keeps_sealing(old @cluster, @cluster) and spares(old @cluster, @cluster, @down)
+  claim every position: Position {
+    if line_at_head(@cluster, position) is some(line) {
+      line_at_head(old @cluster, position) == line
+    }
+  }
+
+  claim every at in (old @happenings).size..@happenings.size {
+    match @happenings[at].1 {
+      :waits(_, other) => is_out(old @cluster, @down, other)
+      :finished(findings) => findings.service == service and is_complete(findings, @cluster)
+      else => true
+    }
+  }
+
+  claim keeps_notes(old @happenings, @happenings)
+  claim @sightings.includes(old @sightings)
+
+  // Rule 1. All that the reader saw is kept for the audit, whether it finished or waited.
+  claim after Cluster.remove_reader(_) returned reader { Sightings.add(seen: reader.seen) called }
+
+  @run(:reader(@cluster.add_reader(patience: 0, service: service)))
+  @sightings.add(@reads_done, @cluster.remove_reader().seen)
+  @reads_done += 1
 }
 
 fn Rehearsal.append(edit self, id: Size, service: Service, text: Text, pause_at: Size? = none) {
@@ -185,6 +225,7 @@ fn Rehearsal.hand_over(edit self, from: Str, to: Str) {
   }
 
   claim spares(old @cluster, @cluster, @down)
+  claim keeps_notes(old @happenings, @happenings)
   claim every at in (old @happenings).size..@happenings.size {
     if @happenings[at].1 is :waits(_, other) { is_out(old @cluster, @down, other) }
   }
@@ -239,16 +280,19 @@ fn Rehearsal.run(edit self, machine: Address, pause_at: Size? = none) {
   claim is_turn_of(old self, self, machine)
   claim @cluster.given == old @cluster.given
   claim every at in (old @happenings).size..@happenings.size {
-    if @happenings[at].1 is :finished(id, _) {
-      machine == :reader(id)
-        and @cluster.readers.get(id) is some(reader)
-        and reader.service == (old @cluster).readers[id].service
-        and has_caught_up(@cluster.counter, reader)
+    if @happenings[at].1 is :finished(findings) {
+      machine is :reader(id)
+        and findings.service == (old @cluster).readers[id].service
+        and is_complete(findings, @cluster)
     }
   }
 
   for _ in 0..@ticks_to_finish() {
     invariant adds_no_ending(old @happenings, @happenings)
+    invariant keeps_notes(old @happenings, @happenings)
+    invariant @sightings.agree_with(@cluster.layout, @cluster.nodes)
+    invariant @cluster.counter.is_serving() == (old @cluster).counter.is_serving()
+      or machine is :counter
     invariant if machine is :reader(id) {
       is_under_way(@cluster, id)
         and @cluster.readers[id].service == (old @cluster).readers[id].service
@@ -266,13 +310,29 @@ fn Rehearsal.run(edit self, machine: Address, pause_at: Size? = none) {
         else => {}
       }
       :reader(id) => if @cluster.readers[id].stage is :asking {
-        return @note(:finished(id, @cluster.end()))
+        return @note(:finished(@findings(id)))
       }
       :counter | :node(_) => if @cluster.counter.is_serving() { return }
     }
   }
 
   @is_stuck = true
+}
+
+fn Rehearsal.findings(self, id: Size) -> Findings {
+  proved require id < @cluster.readers.size
+  proved require has_caught_up(@cluster.counter, @cluster.readers[id])
+  claim is_complete(result, @cluster)
+
+  reader = @cluster.readers[id]
+  proof guarantees.finished_reads_are_exact(@cluster, id)
+  Findings {
+    reader: @reads_done,
+    service: reader.service,
+    lines: reader.lines(),
+    positions_read: reader.seen.size,
+    end: @cluster.end(),
+  }
 }
 
 // More than any step needs. A machine may wait to send again, and then takes a tick for each
@@ -283,6 +343,7 @@ fn Rehearsal.ticks_to_finish(self) -> Int {
 
 fn Rehearsal.record(edit self, event: Event) {
   claim adds_no_ending(old @happenings, @happenings)
+  claim keeps_notes(old @happenings, @happenings)
 
   match event {
     :granted(ticket) => {
@@ -317,6 +378,7 @@ spec fn is_turn_of(before: Rehearsal, after: Rehearsal, machine: Address) -> Boo
   moves_only(before.cluster, after.cluster, machine)
     and adds_only_own_lines(before.cluster, after.cluster, machine)
     and spares(before.cluster, after.cluster, before.down)
+    and keeps_notes(before.happenings, after.happenings)
     and every at in before.happenings.size..after.happenings.size {
       if after.happenings[at].1 is :waits(_, other) {
         other != machine and is_out(before.cluster, before.down, other)
@@ -324,11 +386,17 @@ spec fn is_turn_of(before: Rehearsal, after: Rehearsal, machine: Address) -> Boo
     }
 }
 
+// All that was noted is still there as it was, except that a repair may have grown.
+spec fn keeps_notes(before: [(Size, Happening)], after: [(Size, Happening)]) -> Bool {
+  every at, row in before {
+    at < after.size
+      and if row.1 is :repaired(_) { after[at].1 is :repaired(_) } else { after[at] == row }
+  }
+}
+
 // No wait or finished read has been noted.
 spec fn adds_no_ending(before: [(Size, Happening)], after: [(Size, Happening)]) -> Bool {
   every at, (_, happening) in after {
-    if happening is :waits(_, _) | :finished(_, _) {
-      at < before.size and before[at].1 == happening
-    }
+    if happening is :waits(_, _) | :finished(_) { at < before.size and before[at].1 == happening }
   }
 }

@@ -33,6 +33,16 @@ fn last_step(script: Str) -> List<Happening> {
 
 fn node(chain: Size, rank: Size) -> Address { :node(NodeId { chain, rank }) }
 
+// The reader has read a log that's empty, or has only this line.
+fn finished(reader: Size, text: Str? = none) -> Happening {
+  var lines = List<(Position, Line)>()
+  if text is some(only) {
+    lines.push((0, Line { writer: 0, number: 0, service: "s", text: only }))
+  }
+
+  :finished(Findings { reader, service: none, lines, positions_read: lines.size, end: lines.size })
+}
+
 test last_step {
   "append a s x;;# skipped;append a s y"     => [:won(0, 1)]
   "append a s x;begin b 2 s y"               => [:paused(1, 1)]
@@ -50,8 +60,8 @@ test last_step {
   "down 1.0;restart;down 0.0;resume counter" => [:waits(:counter, node(1, 0))]
   "down 1.0;restart;down 0.0;restart"        => [:waits(:counter, node(0, 0))]
   "down 1.0;restart;up 1.0;resume counter"   => [:incident(:counter_resumed(0))]
-  "read"                                     => [:finished(0, 0)]
-  "read;append a s x;down 0.0;down 0.1;read" => [:finished(1, 1)]
+  "read"                                     => [finished(0)]
+  "read;append a s x;down 0.0;down 0.1;read" => [finished(1, "x")]
   "begin a 1 s x;down 0.1;read"              => [:waits(:reader(0), node(0, 1))]
 }
 

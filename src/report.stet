@@ -3,6 +3,7 @@ import ./columns
 import ./log { Position, Service }
 import ./messages { Address }
 import ./names { Names }
+import ./reads { Findings }
 import ./rehearsal { Happening, Transcript }
 import ./simulator { Incident, Repair, Run }
 import ./writer { Loss }
@@ -38,14 +39,13 @@ fn incidents(run: Run) -> Text {
 fn steps(transcript: Transcript) -> Text {
   var rows = List<List<Text>>()
   for (step, happening) in transcript.happenings {
-    for what in narrate(happening, transcript) { rows.push(["{step}", what]) }
+    for what in narrate(happening, transcript.names) { rows.push(["{step}", what]) }
   }
 
   section("Steps", ["step", "what"], 1, rows)
 }
 
-fn narrate(happening: Happening, transcript: Transcript) -> List<Text> {
-  names = transcript.names
+fn narrate(happening: Happening, names: Names) -> List<Text> {
   match happening {
     :won(writer, position) => ["writer {names.writer(writer)} wins position {position}"]
     :paused(writer, position) => ["writer {names.writer(writer)} pauses at position {position}"]
@@ -61,10 +61,9 @@ fn narrate(happening: Happening, transcript: Transcript) -> List<Text> {
       first = writes[0]
       ["position {first.position}: {what_was_done(first, names)} on {nodes_written(writes)}"]
     }
-    :finished(id, _) => {
-      reader = transcript.run.readers[id]
-      reader.lines().map(((position, line)) => "found {position} {line.service} {line.text}")
-        + ["positions read: {reader.seen.size}"]
+    :finished(Findings { lines, positions_read, .. }) => {
+      found = lines.map(((position, line)) => "found {position} {line.service} {line.text}")
+      found + ["positions read: {positions_read}"]
     }
   }
 }
