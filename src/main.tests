@@ -512,6 +512,69 @@ test "a line that's handed over from a head is in the log once" with scenarios {
   expect_report(script, report)
 }
 
+test "reads go the same way whatever earlier ones have passed over" with scenarios {
+  script = """
+    append ann mail one
+    append ann api two
+    begin bob 0 db three
+    kill bob
+    handover bob cy
+    read db
+    restart
+    read mail
+    read auth
+    begin dee 0 api four
+    down 1.0
+    read
+    read
+    up 1.0
+    read api
+    resume dee
+    read api
+
+    """
+  report = """
+    Steps
+    step  what
+       1  writer ann wins position 0
+       2  writer ann wins position 1
+       3  writer bob pauses at position 2
+       5  writer cy takes over writer bob's line
+       5  writer cy wins position 3
+       6  position 2: filled with junk on 2.0 2.1 2.2
+       6  found 3 db three
+       6  positions read: 4
+       7  the counter has sealed the heads, and resumes at 4
+       8  found 0 mail one
+       8  positions read: 4
+       9  positions read: 4
+      10  writer dee pauses at position 4
+      12  the reader waits for node 1.0
+      13  the reader waits for node 1.0
+      15  position 4: filled with junk on 1.0 1.1 1.2
+      15  found 1 api two
+      15  positions read: 4
+      16  writer dee loses position 4 to junk
+      16  writer dee wins position 5
+      17  found 1 api two
+      17  found 5 api four
+      17  positions read: 5
+
+    Log
+    position  link  writer  service  line
+           0     -     ann  mail     one
+           1     -     ann  api      two
+           2                (junk)
+           3     2      cy  db       three
+           4                (junk)
+           5     4     dee  api      four
+
+    Broken rules: 0.
+
+    """
+  expect_report(script, report)
+}
+
 test "direction marks in a line's text are printed as typed" with scenarios {
   script = """
     append ann api a\u{200f}b
