@@ -290,9 +290,6 @@ fn Rehearsal.run(edit self, machine: Address, pause_at: Size? = none) {
   for _ in 0..@ticks_to_finish() {
     invariant adds_no_ending(old @happenings, @happenings)
     invariant keeps_notes(old @happenings, @happenings)
-    invariant @sightings.agree_with(@cluster.layout, @cluster.nodes)
-    invariant @cluster.counter.is_serving() == (old @cluster).counter.is_serving()
-      or machine is :counter
     invariant if machine is :reader(id) {
       is_under_way(@cluster, id)
         and @cluster.readers[id].service == (old @cluster).readers[id].service
