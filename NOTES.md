@@ -25,8 +25,8 @@ None.
     U+FFFD, and none can start a new row.
 13. No step is ever skipped, or taken for text, because a CR came before it.
 
-Rules 1 to 5 and 7 hold whatever the script. Rule 9 is what rule 6 asks of one, and what a script
-leaves unfinished breaks no rule.
+Rules 1 to 5, 7, 12 and 13 hold whatever the script. Rule 9 is what rule 6 asks of one, and what a
+script leaves unfinished breaks no rule.
 
 ## Other rules
 - Position p is on chain p mod the number of chains, and no node is in two chains.
@@ -70,4 +70,4 @@ leaves unfinished breaks no rule.
 - A step that neither ends nor waits is stopped, and counted as breaking rule 9. The later steps are
   left out. A broken rule names a reader by its number, counting the script's reads from 0.
 - If a position doesn't hold what it was read as, its first reader is named for all that read the
-  same there. Any that read something else is named by itself.
+  same there. Each reader that read something else there is checked and named separately.

@@ -144,8 +144,10 @@ Broken rules: 0.
 
 A position whose tail is empty is printed as `(unfinished)`. The first step that's malformed or
 doesn't fit is named on standard error as `line N`, and there's no report. 100,000 appends and a
-read take about a second, and a million about 9 seconds and 1.5 GB. Every read is kept to the end.
-100,000 handovers and a read take about a second too, and a million about 14 seconds and 3.6 GB.
+read take about a second, and a million about 9 seconds and 1.6 GB. 100,000 handovers and a read
+take about a second too, and a million about 14 seconds and 3.6 GB. Memory grows with the script,
+the log and the report, and not with what the reads pass over: 100 reads that each go through
+100,000 positions to find one line take about 3 seconds and 160 MB.
 
 ## What's proved
 These hold for any number of machines, whichever packets are lost, repeated or late, whichever
@@ -179,9 +181,11 @@ These are proved of each packet that's delivered.
 
 These are proved of each step of a script.
 
-- A step changes no writer but the live one that it names, and no earlier reader. Only
-  `restart` and `resume counter` restart the counter or get on with its sealing. `kill`, `down` and
-  `up` change no machine, and no step leaves a packet in flight.
+- A step changes no writer but the live one that it names, and nothing that an earlier read saw or
+  found. Only `restart` and `resume counter` restart the counter or get on with its sealing. `kill`,
+  `down` and `up` change no machine, and no step leaves a packet in flight or a reader behind.
+- All that a read saw is kept on record, whether it finished or waited, and after every later step
+  each position's whole chain still holds what was seen there.
 - From a node's `down` until its `up`, no packet is delivered to it, and it stays exactly as it was.
 - A step is recorded as waiting only for a node that's down, or a counter that was already sealing.
   So with every node up and the counter serving, none is, whichever writers are paused or dead.
@@ -189,8 +193,16 @@ These are proved of each step of a script.
   over, and only once. If it hasn't reached a head, OLD's copy never will, and NEW is given the same
   service and text to append. If it has, nothing is appended, and it still counts as OLD's line, so
   it may stay half-written until it's read.
-- A read that finishes has found each line that it's after and that had reached a head by then. So
-  it finds a line that was handed over, if the writer that took it was idle again before the read.
+- A read that finishes has found each line that it's after and that had reached a head by then, once
+  and in the log's order, and no others. So it finds a line that was handed over, if the writer that
+  took it was idle again before the read.
+
+These are proved of the text that comes in and goes out.
+
+- No line of a script is accepted, even as a comment, if it has more than white space on both sides
+  of a CR. Splitting the script into lines is only tested.
+- Each character of a table's cell is printed, in order, as itself or as U+FFFD, and none as a line
+  break. Which ones are replaced, and that a line's whole text gets into its cell, are only tested.
 
 ## Where the proofs stop
 - **They don't say that anything gets done.** That a dead writer blocks nobody, so that readers get
@@ -200,9 +212,11 @@ These are proved of each step of a script.
   and that `kill` kills the writer and `handover` starts a handover.
 - **They don't say that links save any reading.** A link to the position just before would satisfy
   them. That it leads to its service's previous position is only tested.
-- **They don't cover what's printed.** The report, its totals and the exit statuses are only tested.
-  So is recording any event that isn't named above. In a script, that includes the repairs, the
-  positions won and lost, and the position at which a handover says that its line already is.
+- **They don't cover the rest of what's printed.** The report's rows, its totals and the exit
+  statuses are only tested. So is recording any event that isn't named above. In a script, that
+  includes the repairs, the positions won, lost and read, and the position at which a handover says
+  that its line already is.
+- **They don't limit memory.** That reads take little of it is only tested.
 - **They assume that storage nodes keep what they hold,** that the counter keeps the number of its
   restarts, and that no packet is forged or damaged. They don't rule out a panic.
 
@@ -215,9 +229,10 @@ The check catches a run in which no line gets finished. Once the writers are don
 which the readers get nowhere, or in which new positions keep being handed out.
 
 A script's run is audited against rules 1 to 5 and 7, but may leave chains half-written and machines
-paused or waiting. Each finished read has to have found its lines, as far as the log went then. A
-dead writer's copy of a line that was handed over has to be where the handover said, or nowhere if
-it was appended again. A step that neither ends nor waits is stopped, and breaks rule 9.
+paused or waiting. Whatever a read saw has to be there at the end, even if the read waited. Each
+finished read has to have found its lines, as far as the log went then. A dead writer's copy of a
+line that was handed over has to be where the handover said, or nowhere if it was appended again. A
+step that neither ends nor waits is stopped, and breaks rule 9.
 
 ## What's tested
 The tests use scripted failures, generated settings and generated orders of steps. Each table of the
@@ -226,7 +241,9 @@ scripts in test/ run the built program on 100,000 lines, check its incidents, re
 against the log that it prints, and take its output away.
 
 Generated scripts are compared, row by row, with the plain model in src/model.tests, and
-test/large_script.sh rehearses 100,000 lines and 100,000 handovers.
+test/large_script.sh rehearses 100,000 lines and 100,000 handovers. Other tests print every Unicode
+character, mix line endings, and measure what a rehearsal holds after many reads. test/many_reads.sh
+runs such reads at full size, and slow/memory.sh, which is run by hand, checks their peak memory.
 
 ## Where things are
 | In src/ | What it has |
@@ -238,4 +255,5 @@ test/large_script.sh rehearses 100,000 lines and 100,000 handovers.
 | agreement, once, links, rounds, order, record, isolation, handover, catch_up, guarantees | The proofs |
 | simulator, workload | A random run |
 | script, rehearsal, network | A script's steps, running them, and the network that they run on |
-| settings, audit, report, names, main | The command |
+| reads | What a script keeps of its reads |
+| settings, audit, report, columns, names, main | The command |
