@@ -5,37 +5,33 @@ None.
 
 ## Rules that must always hold
 1. A position that has been read, as an entry or as junk, never changes, and every reader reads the
-   same thing there, however many reads a script has.
+   same thing there.
 2. A half-written entry is completed from the head of its chain: no node ever holds anything but
    what the head holds.
 3. Only one writer wins a position, even if the counter hands it out twice, and a line that a writer
    was told is in the log is what readers find there.
 4. No line is in the log twice. A line that has been handed over is still the same line.
-5. Following a service's backward links finds all of its lines, and no others.
-6. A dead writer blocks nobody: readers get to the end of the log, and the other writers finish.
-7. The log has only lines that writers were given, with the same service and text, and a writer's
-   lines are there in the order that it was given them.
+5. A read that finishes finds all the lines that it's after, and no others, whether it reads the
+   whole log or follows a service's links. That includes a line that was handed over, once the
+   writer that took it is idle again.
+6. A dead writer blocks nobody: readers get to the end of the log, and the other writers finish. In
+   a script, that means that no step waits while every node is up and the counter is serving,
+   whichever writers are paused or dead. What a script leaves unfinished breaks no rule.
+7. The log has only lines that writers were given, with the same service and text, even after a
+   handover. A writer's lines are there in the order that it was given them.
 8. A script's step moves only the writer, reader or counter that it's about, and a down node answers
    nothing and gains nothing.
-9. With every node up and the counter serving, no step waits, whichever writers are paused or dead.
-10. Once a line has been handed over and the writer that took it is idle again, every later read
-    that finishes finds the line, if it reads the whole log or that line's service.
-11. A line changes hands with its service and text intact.
-12. No character of a line's text is ever left out of the report. Each is printed as itself or as
-    U+FFFD, and none can start a new row.
-13. No step is ever skipped, or taken for text, because a CR came before it.
-
-Rules 1 to 5, 7, 12 and 13 hold whatever the script. Rule 9 is what rule 6 asks of one, and what a
-script leaves unfinished breaks no rule.
+9. No character of a line's text is ever left out of the report. Each is printed as itself or as
+   U+FFFD, and none can start a new row.
+10. No step is ever skipped, or taken for text, because a CR came before it.
 
 ## Other rules
-- Position p is on chain p mod the number of chains, and no node is in two chains.
-- Storage nodes keep what they hold, and chains are never rearranged. Only a script takes one down.
+- No node is in two chains, and chains are never rearranged. Only a script takes a node down.
 - A restarted counter seals the head of every chain, and a sealed head refuses entries with older
   tickets. So the first holder of a repeated position can't win it. If it could, links would skip
   its line, and a writer's lines could be out of order. Rules 1 to 3 don't depend on the seal.
-- The counter keeps only the number of its restarts. It resumes after the last position that any
-  head holds, and answers nobody until every head is sealed.
+- A restarted counter resumes after the last position that any head holds, and answers nobody until
+  every head is sealed.
 - A restarted counter doesn't know whose lines came before it, so each service's first link points
   to the position just before where it resumed. From junk or another service's line, a reader goes
   back one position at a time. A quiet service is therefore slower to read after a restart.
@@ -67,7 +63,7 @@ script leaves unfinished breaks no rule.
   is another line, even with the same text.
 - `up` wakes nobody. A `restart` of a counter that's still sealing begins again, with every head.
 - A repair that gave no node a value has no row.
-- A step that neither ends nor waits is stopped, and counted as breaking rule 9. The later steps are
+- A step that neither ends nor waits is stopped, and counted as breaking rule 6. The later steps are
   left out. A broken rule names a reader by its number, counting the script's reads from 0.
 - If a position doesn't hold what it was read as, its first reader is named for all that read the
   same there. Each reader that read something else there is checked and named separately.

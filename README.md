@@ -232,7 +232,7 @@ A script's run is audited against rules 1 to 5 and 7, but may leave chains half-
 paused or waiting. Whatever a read saw has to be there at the end, even if the read waited. Each
 finished read has to have found its lines, as far as the log went then. A dead writer's copy of a
 line that was handed over has to be where the handover said, or nowhere if it was appended again. A
-step that neither ends nor waits is stopped, and breaks rule 9.
+step that neither ends nor waits is stopped, and breaks rule 6.
 
 ## What's tested
 The tests use scripted failures, generated settings and generated orders of steps. Each table of the

@@ -30,7 +30,7 @@ fn add_spaces(edit output: Text, count: Int) {
 }
 
 fn add_printable(edit output: Text, cell: Str) {
-  // Rule 12. No character is left out.
+  // Rule 9. No character is left out.
   claim output.chars.remaining()
     == (old output).chars.remaining() + cell.chars.remaining().map(printable)
 
@@ -44,7 +44,7 @@ fn add_printable(edit output: Text, cell: Str) {
 
 // What's printed for a character of a cell.
 fn printable(character: Char) -> Char {
-  // Rule 12.
+  // Rule 9.
   claim result == character or result == '\u{fffd}'
   claim result is not '\n'..='\r' | '\u{1c}'..='\u{1e}' | '\u{85}' | '\u{2028}' | '\u{2029}'
 

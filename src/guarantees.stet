@@ -167,7 +167,7 @@ pub proof fn lines_keep_their_order(
   }
 }
 
-// Rule 10. A read that has caught up has found each of its lines that a head held earlier, as it
+// Rule 5. A read that has caught up has found each of its lines that a head held earlier, as it
 // does one that a handover didn't send again.
 pub proof fn later_reads_find_stored_lines(
   earlier: Cluster,
@@ -190,7 +190,7 @@ pub proof fn later_reads_find_stored_lines(
   }
 }
 
-// Rule 10. It has also found each of its lines that was given to a writer that has since been
+// Rule 5. It has also found each of its lines that was given to a writer that has since been
 // idle, as it does one that a handover sent again.
 pub proof fn later_reads_find_finished_lines(
   earlier: Cluster,
@@ -213,7 +213,7 @@ pub proof fn later_reads_find_finished_lines(
   later_reads_find_stored_lines(earlier, later, id, position, line)
 }
 
-// Rules 5 and 10. A read that has caught up lists exactly the lines at the heads that it's after.
+// Rule 5. A read that has caught up lists exactly the lines at the heads that it's after.
 pub proof fn finished_reads_are_exact(cluster: Cluster, id: Size) {
   require id < cluster.readers.size, has_caught_up(cluster.counter, cluster.readers[id])
 

@@ -701,7 +701,7 @@ table Ending | written: Str {
   spaced_cr  | " \r\t"
 }
 
-// Rule 13.
+// Rule 10.
 test "whatever ends its lines, a script is run in full or refused" (lines: List<(Phrase, Ending)>)
     with scenarios {
   var script = "", line_number = 1, is_line_used = false, first_shared: Int? = none

@@ -101,7 +101,7 @@ fn Rehearsal.take_step(edit self, step: Step) {
     }
   }
 
-  // Rule 9. It waits only for a node that was down, or a counter that was already sealing.
+  // Rule 6. It waits only for a node that was down, or a counter that was already sealing.
   claim every at in (old @happenings).size..@happenings.size {
     if @happenings[at].1 is :waits(_, other) { is_out(before, old @down, other) }
   }
@@ -119,7 +119,7 @@ fn Rehearsal.take_step(edit self, step: Step) {
   claim @sightings.includes(old @sightings)
   claim keeps_notes(old @happenings, @happenings)
 
-  // Rules 5 and 10. A read that finishes has found all that it asked for.
+  // Rule 5. A read that finishes has found all that it asked for.
   claim if step is :read(service) {
     every at in (old @happenings).size..@happenings.size {
       if @happenings[at].1 is :finished(findings) {
@@ -212,7 +212,7 @@ fn Rehearsal.append(edit self, id: Size, service: Service, text: Text, pause_at:
 }
 
 fn Rehearsal.hand_over(edit self, from: Str, to: Str) {
-  // Rules 4, 10 and 11. A dead writer's line changes hands once, and is sent again exactly if no
+  // Rules 4, 5 and 7. A dead writer's line changes hands once, and is sent again exactly if no
   // head has it.
   claim if succeeds {
     (old @writer_ids).get(from) is some(giver)

@@ -135,7 +135,7 @@ test "a step that doesn't fit is refused" {
   expect rehearsal.line_number == script.count(";") + 1
 }
 
-// The machines keep rule 9, so this has to break it for them.
+// The machines keep rule 6, so this has to break it for them.
 pub fn rehearse_with_heads_that_refuse(script: Str) -> Transcript {
   var rehearsal = Rehearsal.new(layout)
   cluster.seal_for_good(edit rehearsal.cluster)

@@ -156,7 +156,7 @@ fn is_replaced(character: Char) -> Bool {
   is_control or code is 0x2028..=0x202e | 0x2066..=0x2069 | 0x10fe80..=0x10feff
 }
 
-// Rule 12. It's tried on any text, even one that a script couldn't give.
+// Rule 9. It's tried on any text, even one that a script couldn't give.
 fn expect_printed_whole(characters: [Char]) {
   var text = "", printed = ""
   for character in characters {

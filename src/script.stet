@@ -21,7 +21,7 @@ const name_characters = ascii_set_where(c => c is 'a'..='z' | 'A'..='Z' | '0'..=
 
 // Returns none for a blank line or a comment.
 pub fn parse(line: [u8]) -> Step? {
-  // Rule 13. Whatever is accepted has only white space on one side of each CR.
+  // Rule 10. Whatever is accepted has only white space on one side of each CR.
   claim if succeeds {
     every at, byte in line {
       if byte == '\r' { is_white_space(line[..at]) or is_white_space(line[at..]) }
