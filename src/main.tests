@@ -3,6 +3,7 @@
 import server/scenarios { CommandResult, run_command, start_command, write_file }
 
 const seed_2: [u8] = embed "../test/seed-2.out"
+const seed_24: [u8] = embed "../test/seed-24.out"
 pub const night: [u8] = embed "../test/night.txt"
 pub const night_report: [u8] = embed "../test/night.out"
 
@@ -29,6 +30,17 @@ test "--service prints just that service's lines of the same run" with scenarios
     expect run_command("--seed 2 --lines 6 --writer-kills 2 --service api")
       == CommandResult { stdout }
     expect run_command("--seed 2 --lines 6 --writer-kills 2 --service auth") == CommandResult {}
+  })
+}
+
+test "a seed gives the same run with another layout, a lossy network and no patience"
+    with scenarios {
+  options = "--seed 24 --lines 6 --writers 3 --chains 2 --chain-length 2 --writer-kills 2 "
+    + "--counter-kills 2 --patience 0 --loss 10"
+  with_tool(() => {
+    expect run_command(options) == CommandResult { stdout: seed_24.utf8_lossy() }
+    expect run_command("{options} --service api")
+      == CommandResult { stdout: "3  GET /orders/751 took 44 ms\n7  GET /orders/717 took 7 ms\n" }
   })
 }
 
@@ -120,6 +132,7 @@ test "it exits with 1 if a script's run broke a rule, and still prints it" with 
 test "options that make no sense are refused" with scenarios {
   (arguments, message) = each(
     ("--lines 2", "--writer-kills can't be more than --lines"),
+    ("--lines 3", "--writer-kills can't be more than --lines"),
     ("--loss 100", "--loss must be 0 to 99"),
     ("--chain-length 0", "--chain-length must be at least 1"),
   )
@@ -152,6 +165,20 @@ test "no other option may go with a script, even at its default" with scenarios 
   })
 }
 
+test "beside --script, an option that's wrong in itself is named first" with scenarios {
+  (arguments, message) = each(
+    ("--script - --seed 1 --bogus", "unknown option --bogus"),
+    ("--script - --seed 1 --lines x", "--lines has to be an integer"),
+    ("--script= --chains 0", "--chains must be at least 1"),
+    ("--script= --chains 1", "--script: the path is empty"),
+    ("--script= --lines 2 --seed 1", "--lines can't go with --script"),
+  )
+  with_tool(() => {
+    expect run_command(arguments)
+      == CommandResult { exit_code: 2, stderr: "sharedlog: {message} (see --help)\n" }
+  })
+}
+
 test "a script that can't be read is named" with scenarios {
   stderr = "sharedlog: can't read the script: \"night.txt\": no such file or folder\n"
   with_tool(() => {
@@ -180,6 +207,10 @@ test "the first step that's malformed or doesn't fit is named, and there's no re
     (
       "begin ann 0 api one\nkill ann\nhandover ann bob\nappend bob api two\nappend ann api three\n",
       "line 5: writer ann is dead",
+    ),
+    (
+      "begin ann 0 api one\nkill ann\nhandover ann bob\nhandover ann cy\n",
+      "line 4: writer ann has handed its line over already",
     ),
   )
   with_tool(() => {

@@ -33,6 +33,76 @@ test "a script may leave positions unfinished" with scenarios {
   expect_report(script, report)
 }
 
+test "a writer may have to wait before its pause, or after it" with scenarios {
+  script = """
+    down 0.0
+    begin ann 1 api one
+    up 0.0
+    resume ann
+    down 1.1
+    begin bob 1 db two
+    resume bob
+    up 1.1
+    read
+
+    """
+  report = """
+    Steps
+    step  what
+       2  writer ann waits for node 0.0
+       4  writer ann wins position 0
+       6  writer bob pauses at position 1
+       7  writer bob waits for node 1.1
+       9  position 1: completed writer bob's entry on 1.1 1.2
+       9  found 0 api one
+       9  found 1 db two
+       9  positions read: 2
+
+    Log
+    position  link  writer  service  line
+           0     -     ann  api      one
+           1     -     bob  db       two
+
+    Broken rules: 0.
+
+    """
+  expect_report(script, report)
+}
+
+test "names are case-sensitive, and a service may be called counter" with scenarios {
+  script = """
+    \u{feff}append ann counter one
+    begin Ann 0 Counter two
+    kill ann
+    read Counter
+    resume Ann
+      read counter
+
+    """
+  report = """
+    Steps
+    step  what
+       1  writer ann wins position 0
+       2  writer Ann pauses at position 1
+       4  position 1: filled with junk on 0.0
+       4  positions read: 2
+       5  writer Ann loses position 1 to junk
+       5  writer Ann wins position 2
+       6  found 0 counter one
+       6  positions read: 1
+
+    Log
+    position  link  writer  service  line
+           0     -     ann  counter  one
+           1                (junk)
+           2     1     Ann  Counter  two
+
+    Broken rules: 0.
+
+    """
+  expect_report(script, report, "--chains 1 --chain-length 1")
+}
+
 // Reads and their repairs.
 
 test "a reader overtakes two slow writers" with scenarios {
@@ -272,6 +342,47 @@ test "everyone waits for a counter that's still sealing" with scenarios {
   expect_report(script, report)
 }
 
+test "a restart of a counter that's still sealing begins again" with scenarios {
+  script = """
+    append ann api one
+    down 1.0
+    restart
+    append bob api two
+    up 1.0
+    down 0.0
+    restart
+    up 0.0
+    read
+    resume counter
+    resume bob
+    read api
+
+    """
+  report = """
+    Steps
+    step  what
+       1  writer ann wins position 0
+       3  the counter waits for node 1.0
+       4  writer bob waits for the counter
+       7  the counter waits for node 0.0
+       9  the reader waits for the counter
+      10  the counter has sealed the heads, and resumes at 1
+      11  writer bob wins position 1
+      12  found 0 api one
+      12  found 1 api two
+      12  positions read: 2
+
+    Log
+    position  link  writer  service  line
+           0     -     ann  api      one
+           1     0     bob  api      two
+
+    Broken rules: 0.
+
+    """
+  expect_report(script, report)
+}
+
 // Handovers.
 
 test "a standby appends a killed writer's line" with scenarios {
@@ -453,6 +564,42 @@ test "a line that's handed over from a head is in the log once" with scenarios {
     position  link  writer  service  line
            0     -     ann  api      one
            1     0     bob  api      two
+
+    Broken rules: 0.
+
+    """
+  expect_report(script, report)
+}
+
+test "a handover doesn't wait for the head that has its line" with scenarios {
+  script = """
+    begin ann 1 api one
+    kill ann
+    down 0.0
+    handover ann bob
+    read api
+    append bob db two
+    up 0.0
+    read
+
+    """
+  report = """
+    Steps
+    step  what
+       1  writer ann pauses at position 0
+       4  writer bob takes over writer ann's line
+       4  the line is already at position 0, so writer bob doesn't append it again
+       5  the reader waits for node 0.0
+       6  writer bob wins position 1
+       8  position 0: completed writer ann's entry on 0.1 0.2
+       8  found 0 api one
+       8  found 1 db two
+       8  positions read: 2
+
+    Log
+    position  link  writer  service  line
+           0     -     ann  api      one
+           1     -     bob  db       two
 
     Broken rules: 0.
 
