@@ -1,4 +1,5 @@
 // Checks a run against the rules, using only its record and none of the machines' logic.
+import ./end_state { EndState }
 import ./log { Line, Position, Value }
 import ./names { Names }
 import ./reader { Sighting }
@@ -36,19 +37,19 @@ pub fn Violation.message(self, names: Names = :numbers) -> Text {
 
 pub fn violations(run: Run) -> List<Violation> {
   var found = List<Violation>()
-  if run.is_stuck { found.push(:stuck) }
+  if run.state.is_stuck { found.push(:stuck) }
   for reader in run.readers {
     if reader.stage is :reading(lookup, _) { found.push(:blocked(reader.id, lookup.position())) }
   }
 
-  for position, copies in run.copies {
+  for position, copies in run.state.copies {
     if copies.any(held => held is none or held != copies[0]) { found.push(:unsettled(position)) }
   }
 
-  lines = run.lines()
+  lines = run.state.lines()
   for reader in run.readers {
     for sighting in reader.seen {
-      if is_misread(run, sighting) { found.push(:misread(reader.id, sighting.position)) }
+      if is_misread(run.state, sighting) { found.push(:misread(reader.id, sighting.position)) }
     }
 
     wanted = lines.filter(((_, line)) => reader.service is none or reader.service == line.service)
@@ -60,16 +61,16 @@ pub fn violations(run: Run) -> List<Violation> {
     if incident is :writer_killed(writer, _, _) { killed.add(writer) }
   }
 
-  found + check_receipts(run, killed) + check_lines(run, lines)
+  found + check_receipts(run.state, killed) + check_lines(run.state, lines)
 }
 
 // A script may leave chains half-written, and writers and readers partway. So a line counts as in
 // the log once it's at a head.
 pub fn script_violations(transcript: Transcript) -> List<Violation> {
-  run = transcript.run
+  state = transcript.state
   var found = List<Violation>(), lines = List<(Position, Line)>()
-  if run.is_stuck { found.push(:stuck) }
-  for position, copies in run.copies {
+  if state.is_stuck { found.push(:stuck) }
+  for position, copies in state.copies {
     filled = copies.count(held => held is not none)
     if copies[..filled].any(held => held is none or held != copies[0]) {
       found.push(:unsettled(position))
@@ -79,7 +80,7 @@ pub fn script_violations(transcript: Transcript) -> List<Violation> {
   }
 
   transcript.sightings.for_each((reader, sighting) => {
-    if is_misread(run, sighting) { found.push(:misread(reader, sighting.position)) }
+    if is_misread(state, sighting) { found.push(:misread(reader, sighting.position)) }
   })
 
   var held_up = Set<Size>()
@@ -89,7 +90,10 @@ pub fn script_violations(transcript: Transcript) -> List<Violation> {
   }
 
   found.append(check_handovers(transcript, lines))
-  found + check_reads(transcript, lines) + check_receipts(run, held_up) + check_lines(run, lines)
+  found
+    + check_reads(transcript, lines)
+    + check_receipts(state, held_up)
+    + check_lines(state, lines)
 }
 
 // A line that was handed over is the last that its dead writer was given. That writer's copy has to
@@ -100,7 +104,7 @@ fn check_handovers(transcript: Transcript, lines: [(Position, Line)]) -> List<Vi
     if happening is :took_over(_, from, stored_at) { said[from] = stored_at }
   }
 
-  for line in transcript.run.history.submitted {
+  for line in transcript.state.submitted {
     if said.has(line.writer) { numbers[line.writer] = line.number }
   }
 
@@ -136,22 +140,23 @@ fn check_reads(transcript: Transcript, lines: [(Position, Line)]) -> List<Violat
   found
 }
 
-fn is_misread(run: Run, sighting: Sighting) -> Bool {
-  run.value_at(sighting.position) != sighting.value
+fn is_misread(state: EndState, sighting: Sighting) -> Bool {
+  state.value_at(sighting.position) != sighting.value
 }
 
 // The `excused` writers needn't have finished.
-fn check_receipts(run: Run, excused: Set<Size>) -> List<Violation> {
+fn check_receipts(state: EndState, excused: Set<Size>) -> List<Violation> {
   var found = List<Violation>()
   var confirmed = Set<(Size, Size)>()
-  for receipt in run.receipts {
+  for receipt in state.receipts {
     confirmed.add((receipt.line.writer, receipt.line.number))
-    if not (run.value_at(receipt.position) is some(:entry(entry)) and entry.line == receipt.line) {
+    if not (state.value_at(receipt.position) is some(:entry(entry))
+        and entry.line == receipt.line) {
       found.push(:false_receipt(receipt.position))
     }
   }
 
-  for line in run.history.submitted {
+  for line in state.submitted {
     if not confirmed.has((line.writer, line.number)) and not excused.has(line.writer) {
       found.push(:unfinished(line.writer))
     }
@@ -161,9 +166,9 @@ fn check_receipts(run: Run, excused: Set<Size>) -> List<Violation> {
 }
 
 // Each writer's lines have to be ones that it was given, and to count up from 0.
-fn check_lines(run: Run, lines: [(Position, Line)]) -> List<Violation> {
+fn check_lines(state: EndState, lines: [(Position, Line)]) -> List<Violation> {
   var found = List<Violation>()
-  submitted = Set.of(run.history.submitted)
+  submitted = Set.of(state.submitted)
   var next_numbers = Map<Size, Int>()
   for (position, line) in lines {
     if not submitted.has(line) { found.push(:invented(position)) }

@@ -23,59 +23,59 @@ fn calm_run() -> Run {
 
 test "it notices a chain that's half-written, or whose nodes disagree" {
   var run = calm_run()
-  run.copies[1][each(0, 1)] = each(none, some(Value.junk))
+  run.state.copies[1][each(0, 1)] = each(none, some(Value.junk))
   expect violations(run) == [Violation.unsettled(1)]
 }
 
 test "it notices an entry that turned to junk" {
   var run = calm_run()
-  for edit held in run.copies[2] { held = :junk }
+  for edit held in run.state.copies[2] { held = :junk }
   expect violations(run).has(:misread(0, 2))
   expect violations(run).has(:false_receipt(2))
 }
 
 test "it notices a line that's there twice, and that readers didn't find" {
   var run = calm_run()
-  run.copies.push(copy run.copies[2])
+  run.state.copies.push(copy run.state.copies[2])
   expect violations(run).has(:out_of_turn(3))
   expect violations(run).has(:wrong_lines(0))
 }
 
 test "it notices a line that nobody submitted, and a live writer that never finished" {
   var run = calm_run()
-  _ = run.history.submitted.remove(0)
-  _ = run.receipts.pop()
+  _ = run.state.submitted.remove(0)
+  _ = run.state.receipts.pop()
   expect violations(run) == [Violation.unfinished(0), :invented(0)]
 }
 
 test "it notices a line whose text or service isn't what its writer was given" {
   var run = calm_run()
-  edit given = run.history.submitted[1]
+  edit given = run.state.submitted[1]
   if each(true, false) { given.text = "other" } else { given.service = "other" }
   expect violations(run) == [Violation.invented(1)]
 }
 
 test "it notices a writer's lines out of order" {
   var run = calm_run()
-  run.copies.swap(1, 2)
+  run.state.copies.swap(1, 2)
   expect violations(run).has(:out_of_turn(1))
 }
 
 test "it notices a receipt for another line's position" {
   var run = calm_run()
-  run.receipts[0].position = 1
+  run.state.receipts[0].position = 1
   expect violations(run) == [Violation.false_receipt(1)]
 }
 
 test "it notices a service's reader that missed its lines" {
   var run = calm_run()
-  run.readers.push(Reader.new(9, patience: 0, service: run.history.submitted[0].service))
+  run.readers.push(Reader.new(9, patience: 0, service: run.state.submitted[0].service))
   expect violations(run) == [Violation.wrong_lines(9)]
 }
 
 test "a kill excuses only the writer that was killed" {
   var run = calm_run()
-  _ = run.receipts.pop()
+  _ = run.state.receipts.pop()
   run.history.incidents.push((9, :writer_killed(1, 2, 0)))
   expect violations(run) == [Violation.unfinished(0)]
   run.history.incidents.push((9, :writer_killed(0, 2, 0)))
@@ -107,20 +107,20 @@ test "what a script leaves unfinished breaks no rule" { expect script_violations
 test "in a script, it notices a node that holds what the one before it doesn't" {
   var transcript = incident()
   (position, rank, value) = each((3, 1, Value.junk), (4, 1, Value.junk), (4, 2, Value.junk))
-  transcript.run.copies[position][rank] = value
+  transcript.state.copies[position][rank] = value
   expect script_violations(transcript) == [Violation.unsettled(position)]
 }
 
 test "it notices a copy that skipped a node" {
   var transcript = incident()
-  transcript.run.copies[3].swap(1, 0)
-  transcript.run.copies[5][1] = none
+  transcript.state.copies[3].swap(1, 0)
+  transcript.state.copies[5][1] = none
   expect script_violations(transcript) == [Violation.unsettled(3), :unsettled(5)]
 }
 
 test "it notices what a waiting reader misread, and a false receipt" {
   var transcript = incident()
-  for edit held in transcript.run.copies[2] { held = :junk }
+  for edit held in transcript.state.copies[2] { held = :junk }
   expect script_violations(transcript)
     == [Violation.misread(2, 2), :false_receipt(2), :out_of_turn(5)]
 }
@@ -130,7 +130,7 @@ test "it notices a position that changed after reads had only passed over it" {
   var transcript =
     rehearsal.rehearse("read;append a s x;begin b 1 s y;restart;{outage};read t;read t")
   expect script_violations(transcript) == []
-  for edit held in transcript.run.copies[1] { held = :junk }
+  for edit held in transcript.state.copies[1] { held = :junk }
   expect script_violations(transcript) == [Violation.misread(1, 1)]
 }
 
@@ -153,7 +153,7 @@ test "it notices a read that stopped short of a line, even one that's only at a 
   expect script_violations(transcript) == [Violation.wrong_lines(reader)]
 
   transcript = incident()
-  lines = transcript.run.lines().filter(((position, _)) => position < 3)
+  lines = transcript.state.lines().filter(((position, _)) => position < 3)
   so_far = Findings { reader: 2, service: none, lines, positions_read: 3, end: 3 }
   transcript.happenings.push((99, :finished(so_far)))
   expect script_violations(transcript) == []
@@ -163,14 +163,14 @@ test "it notices a read that stopped short of a line, even one that's only at a 
 
 test "it notices a half-written line that nobody gave, or that's there twice" {
   var transcript = incident()
-  transcript.run.copies[4] = copy transcript.run.copies[3]
-  transcript.run.history.submitted.retain(line => line.text != "3")
+  transcript.state.copies[4] = copy transcript.state.copies[3]
+  transcript.state.submitted.retain(line => line.text != "3")
   expect script_violations(transcript) == [Violation.invented(3), :invented(4), :out_of_turn(4)]
 }
 
 test "a pause excuses a writer only until it has won" {
   var transcript = incident()
-  transcript.run.receipts.retain(receipt => receipt.line.text != "1")
+  transcript.state.receipts.retain(receipt => receipt.line.text != "1")
   expect script_violations(transcript) == [Violation.unfinished(1)]
 }
 

@@ -76,8 +76,8 @@ test "--help prints the options, and runs nothing" with scenarios {
 fn main_with_broken_rules() -> u8 {
   options = cli.read<Settings>("sharedlog") catch e { return cli.report(e) }
   var run = simulator.run(Settings { seed: 2, lines: 6, writer_kills: 2 })
-  run.copies[1][0] = :junk
-  run.receipts[0].position = 4
+  run.state.copies[1][0] = :junk
+  run.state.receipts[0].position = 4
   print_and_audit(run, options.service)
 }
 
@@ -114,7 +114,7 @@ test "it exits with 1 if the run got stuck, and says where" with scenarios {
 
 fn main_with_a_spoiled_script() -> u8 {
   var transcript = rehearsal.rehearse("append ann api one") catch _ { return 2 }
-  transcript.run.receipts.clear()
+  transcript.state.receipts.clear()
   print_and_audit_script(transcript)
 }
 

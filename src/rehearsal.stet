@@ -2,6 +2,7 @@
 // asked or has to wait. A paused, waiting or dead machine is one that gets no ticks.
 import ./catch_up { has_caught_up, is_under_way }
 import ./cluster { Cluster, Event }
+import ./end_state { EndState }
 import ./guarantees
 import ./handover { adds_only_own_lines, changes_hands, line_at_head, writers_know }
 import ./isolation { is_out, keeps_sealing, moves_only, spares }
@@ -11,7 +12,7 @@ import ./names { Names }
 import ./network
 import ./reads { Findings, Sightings, is_complete }
 import ./script { Mistake, Step }
-import ./simulator { History, Incident, Repair, Run }
+import ./simulator { Incident, Repair }
 
 pub type Happening =
   | won(writer: Size, Position)
@@ -24,10 +25,10 @@ pub type Happening =
   | finished(Findings)
 
 pub data Transcript {
+  state: EndState,
   happenings: List<(Size, Happening)>,  // each with its step's line number
   names: Names,
   sightings: Sightings,
-  run: Run,  // it has no readers, and its history has only the submitted lines
 }
 
 pub type Rehearsal {
@@ -71,10 +72,10 @@ pub fn Rehearsal.take_line(edit self, line: [u8]) {
 
 pub fn Rehearsal.into_transcript(take self) -> Transcript {
   Transcript {
+    state: EndState.of(@cluster, @submitted, @is_stuck),
     happenings: @happenings,
     names: :given(@writer_ids.keys()),
     sightings: @sightings,
-    run: Run.of(@cluster, History { submitted: @submitted }, @is_stuck),
   }
 }
 

@@ -145,13 +145,13 @@ pub fn rehearse_with_heads_that_refuse(script: Str) -> Transcript {
 
 test "a step that would never end is stopped, and is the last" {
   transcript = rehearse_with_heads_that_refuse("append a s x;read")
-  expect transcript.run.is_stuck and transcript.happenings.all(((line, _)) => line == 1)
+  expect transcript.state.is_stuck and transcript.happenings.all(((line, _)) => line == 1)
 }
 
 test "the longest steps aren't stopped" {
   holes = List.filled_by(60, id => "begin w{id} 0 s x;").join("")
   transcript = rehearse("{holes}read;resume w0", Layout { chains: 1, length: 150 })
-  expect not transcript.run.is_stuck and transcript.happenings.last() == (62, :won(0, 60))
+  expect not transcript.state.is_stuck and transcript.happenings.last() == (62, :won(0, 60))
 }
 
 // These steps `count` times over, each time with its number in place of N.

@@ -1,15 +1,18 @@
 // Turns a run's record into text.
 import ./columns
+import ./end_state { EndState }
 import ./log { Position, Service }
 import ./messages { Address }
 import ./names { Names }
 import ./reads { Findings }
 import ./rehearsal { Happening, Transcript }
-import ./simulator { Incident, Repair, Run }
+import ./simulator { History, Incident, Repair, Run }
 import ./writer { Loss }
 
 pub fn whole_run(run: Run) -> Text {
-  [incidents(run), positions(run), repairs(run), services(run), summary(run)].join("\n")
+  [incidents(run), positions(run.state), repairs(run.history), services(run), summary(run)].join(
+    "\n"
+  )
 }
 
 // The lines that this service's reader found.
@@ -21,7 +24,7 @@ pub fn one_service(run: Run, service: Service) -> Text {
 }
 
 pub fn scripted_run(transcript: Transcript) -> Text {
-  "{steps(transcript)}\n{positions(transcript.run, transcript.names)}\n"
+  "{steps(transcript)}\n{positions(transcript.state, transcript.names)}\n"
 }
 
 // A titled table, whose first `number_columns` columns are aligned right.
@@ -99,13 +102,13 @@ fn winner(loss: Loss, names: Names) -> Text {
   }
 }
 
-fn positions(run: Run, names: Names = :numbers) -> Text {
-  rows = List.filled_by(run.copies.size, position => position_row(run, position, names))
+fn positions(state: EndState, names: Names = :numbers) -> Text {
+  rows = List.filled_by(state.copies.size, position => position_row(state, position, names))
   section("Log", ["position", "link", "writer", "service", "line"], 3, rows)
 }
 
-fn position_row(run: Run, position: Position, names: Names) -> List<Text> {
-  match run.value_at(position) {
+fn position_row(state: EndState, position: Position, names: Names) -> List<Text> {
+  match state.value_at(position) {
     some(:entry(entry)) => [
       "{position}",
       if entry.link is some(link) { "{link}" } else { "-" },
@@ -119,9 +122,9 @@ fn position_row(run: Run, position: Position, names: Names) -> List<Text> {
 }
 
 // One row for all that a reader wrote at a position, with the tick of its first write.
-fn repairs(run: Run) -> Text {
+fn repairs(history: History) -> Text {
   var rows = List<List<Text>>()
-  for _, writes in run.history.repairs.group_by(repair => (repair.position, repair.reader)) {
+  for _, writes in history.repairs.group_by(repair => (repair.position, repair.reader)) {
     first = writes[0]
     nodes = nodes_written(writes)
     rows.push(["{first.tick}", "{first.position}", "{first.reader}", what_was_done(first), nodes])
@@ -151,24 +154,24 @@ fn services(run: Run) -> Text {
 }
 
 fn summary(run: Run) -> Text {
-  logged = run.lines().size
-  junk = run.copies.count(chain => chain.last() is some(some(:junk)))
+  logged = run.state.lines().size
+  junk = run.state.copies.count(chain => chain.last() is some(some(:junk)))
   traffic = run.history.traffic
   """
     Positions: {logged} with lines, {junk} junk.
-    Confirmed lines: {run.receipts.size}.
-    {unconfirmed_lines(run, logged)}
+    Confirmed lines: {run.state.receipts.size}.
+    {unconfirmed_lines(run.state, logged)}
     Packets: {traffic.delivered} delivered, {traffic.lost} lost, {traffic.repeated} repeated.
     Ticks: {run.history.ticks}.
 
     """
 }
 
-fn unconfirmed_lines(run: Run, logged: Size) -> Text {
-  if run.is_stuck {
+fn unconfirmed_lines(state: EndState, logged: Size) -> Text {
+  if state.is_stuck {
     return "The run got stuck, so the other lines are undecided."
   }
 
-  missing = run.history.submitted.size - logged
-  "Lines cut short by a kill: {logged - run.receipts.size} in the log, {missing} lost."
+  missing = state.submitted.size - logged
+  "Lines cut short by a kill: {logged - state.receipts.size} in the log, {missing} lost."
 }

@@ -1,6 +1,5 @@
 import ./log { NodeId, Value }
 import ./samples { Scenario, entry }
-import ./simulator { History }
 
 // No two numbers in a case are equal, so none can stand in for another.
 test describe {
@@ -30,7 +29,7 @@ test "readers that share a repair each get a row, with the nodes that they wrote
     ],
   }
 
-  expect repairs(Run { history, copies: [], receipts: [], readers: [], is_stuck: false }) == """
+  expect repairs(history) == """
     Repairs
     tick  position  reader  what                        nodes written
       50         8       4  filled with junk            2.0 2.2
@@ -68,7 +67,7 @@ test "every write of a repair is printed once, and no other" (scenario: Scenario
   for row in rows_of(whole_run(run), "Repairs") {
     // A row is about the earliest write that's left, and all the others of that reader there.
     first = copy unprinted[0]
-    what = match run.copies[first.position][0] {
+    what = match run.state.copies[first.position][0] {
       some(:entry(entry)) => "completed writer {entry.line.writer}'s entry"
       else => if first.node.rank == 0 { "filled with junk" } else { "completed the junk" }
     }
@@ -94,8 +93,8 @@ test "the incidents and the log are printed whole, and in order" (scenario: Scen
     == run.history.incidents.map(((tick, incident)) => "{tick} {describe(incident)}")
 
   rows = rows_of(text, "Log")
-  expect rows.size == run.copies.size
-  for position, chain in run.copies {
+  expect rows.size == run.state.copies.size
+  for position, chain in run.state.copies {
     expect rows[position]
       == if chain[0] is some(:entry(entry)) {
         link = entry.link.map(target => "{target}") else "-"
@@ -111,7 +110,7 @@ test "each service's row counts its lines, and the positions read for them" (sce
   var expected = List<Text>()
   for reader in run.readers {
     service = reader.service else continue
-    lines = run.lines().count(((_, line)) => line.service == service)
+    lines = run.state.lines().count(((_, line)) => line.service == service)
     positions = Set.of(reader.seen.map(sighting => sighting.position)).size
     expected.push("{reader.id} {lines} {positions} {service}")
   }

@@ -3,13 +3,14 @@
 // All of its choices come from the seed.
 import random { Rng }
 import ./cluster { Cluster, Event }
+import ./end_state { EndState }
 import ./log { Layout, Line, NodeId, Position, Value }
 import ./messages { Address }
 import ./reader { Reader }
 import ./record { gained, gave_up, is_true_loss }
 import ./settings { Percent, Settings }
 import ./workload { Source }
-import ./writer { Loss, Receipt }
+import ./writer { Loss }
 
 const max_downtime_ticks = 4
 
@@ -33,43 +34,11 @@ pub data Traffic { delivered: Size = 0, lost: Size = 0, repeated: Size = 0 }
 pub data History {
   ticks: Size = 0,
   traffic: Traffic = Traffic {},
-  submitted: List<Line> = [],
   incidents: List<(Size, Incident)> = [],  // each with its tick
   repairs: List<Repair> = [],
 }
 
-pub data Run {
-  history: History,
-  copies: List<List<Value?>>,  // for each position, what its chain holds from head to tail
-  receipts: List<Receipt>,
-  readers: List<Reader>,
-  is_stuck: Bool,  // it was stopped, since it would never have finished
-}
-
-pub fn Run.of(take cluster: Cluster, take history: History, is_stuck: Bool) -> Run {
-  Run {
-    is_stuck,
-    copies: List.filled_by(cluster.end(), position => cluster.copies(position)),
-    receipts: cluster.writers.flat_map(writer => copy writer.receipts),
-    readers: cluster.readers,
-    history,
-  }
-}
-
-// What the position's tail holds.
-pub fn Run.value_at(self, position: Position) -> read Value? {
-  try (try @copies.get(position)).last()
-}
-
-// The log without its junk.
-pub fn Run.lines(self) -> List<(Position, Line)> {
-  var lines = List<(Position, Line)>()
-  for position in 0..@copies.size {
-    if @value_at(position) is some(:entry(entry)) { lines.push((position, entry.line)) }
-  }
-
-  lines
-}
+pub data Run { state: EndState, readers: List<Reader>, history: History }
 
 // A live writer. If its line is doomed, it dies when it gets to the node of that rank.
 data Worker { id: Size, dies_at_rank: Size? = none }
@@ -86,6 +55,7 @@ type Simulator {
   counter_downtime: Size = 0,
   // No position from here on has been handed out in any epoch.
   first_fresh: Position = 0,
+  submitted: List<Line> = [],
   history: History = History {},
 }
 
@@ -165,11 +135,11 @@ fn Simulator.busy_writers(self) -> Int {
   @workers.count(worker => @cluster.writers[worker.id].stage is not :idle)
 }
 
-fn Simulator.lines_done(self) -> Int { @history.submitted.size - @busy_writers() }
+fn Simulator.lines_done(self) -> Int { @submitted.size - @busy_writers() }
 
 fn Simulator.is_writing(self) -> Bool { @lines_done() < @settings.lines }
 
-fn Simulator.lines_left(self) -> Int { @settings.lines - @history.submitted.size }
+fn Simulator.lines_left(self) -> Int { @settings.lines - @submitted.size }
 
 fn Simulator.is_finished(self) -> Bool {
   @lines_left() == 0
@@ -206,7 +176,7 @@ fn Simulator.tick_counter(edit self) {
   @cluster.tick_counter()
 
   // The coin spreads kills out, so that one may come at any point of a recovery from another.
-  if @counter_kills.last() is some(lines) and lines <= @history.submitted.size and @happens(50) {
+  if @counter_kills.last() is some(lines) and lines <= @submitted.size and @happens(50) {
     _ = @counter_kills.pop()
     @cluster.restart_counter()
     @counter_downtime = @rng.between(1, max_downtime_ticks)
@@ -258,7 +228,7 @@ fn Simulator.is_dead(self, address: Address) -> Bool {
 fn Simulator.submit_line(edit self, writer: Size) {
   (service, text) = workload.next_line(edit @rng)
   number = @cluster.writers[writer].receipts.size
-  @history.submitted.push(Line { writer, number, service, text })
+  @submitted.push(Line { writer, number, service, text })
   @cluster.append(writer, service, text)
 }
 
@@ -338,5 +308,6 @@ fn Simulator.note(edit self, incident: Incident) {
 
 fn Simulator.into_run(take self) -> Run {
   is_stuck = not @is_finished()
-  Run.of(@cluster, @history, is_stuck)
+  state = EndState.of(@cluster, @submitted, is_stuck)
+  Run { state, readers: @cluster.readers, history: @history }
 }

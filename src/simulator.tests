@@ -6,15 +6,16 @@ const calm = Settings { ..no_kills, delay: 1, loss: 0, repeats: 0 }
 
 test "on a calm network every line takes one position, and nothing is repaired" {
   outcome = run(calm)
-  expect outcome.copies.size == 24 and outcome.receipts.size == 24
+  expect outcome.state.copies.size == 24 and outcome.state.receipts.size == 24
   expect outcome.history.repairs.is_empty() and outcome.history.incidents.is_empty()
 }
 
 test "on a bad network every line still gets in, and the positions that went astray are junk" {
   outcome = run(Settings { ..no_kills, loss: 30, repeats: 30, delay: 4 })
   expect outcome.history.traffic.lost > 0 and outcome.history.traffic.repeated > 0
-  expect outcome.receipts.size == 24 and outcome.copies.size > 24
-  expect outcome.copies.count(chain => chain.all(held => held == :junk)) == outcome.copies.size - 24
+  expect outcome.state.receipts.size == 24 and outcome.state.copies.size > 24
+  expect outcome.state.copies.count(chain => chain.all(held => held == :junk))
+    == outcome.state.copies.size - 24
 }
 
 test "it has as many machines as the settings say" (scenario: Scenario) {
@@ -61,11 +62,11 @@ test "a packet takes --delay ticks, on average" {
 }
 
 test "a seed repeats its run, and another seed gives another" {
-  expect run(Settings { seed: 5 }).history == run(Settings { seed: 5 }).history
+  expect run(Settings { seed: 5 }) == run(Settings { seed: 5 })
   expect run(Settings { seed: 5 }).history != run(Settings { seed: 6 }).history
 }
 
-expect run(Settings { lines: 0, writer_kills: 0 }).copies.is_empty()
+expect run(Settings { lines: 0, writer_kills: 0 }).state.copies.is_empty()
 
 fn Run.count(self, is_wanted: fn(Incident) -> Bool) -> Int {
   @history.incidents.count(((_, incident)) => is_wanted(incident))
@@ -77,7 +78,7 @@ test "it kills as often as it's told to, and the lines of the living all get in"
   outcome = run(Settings { writer_kills, counter_kills })
   expect outcome.count(incident => incident is :writer_killed(_, _, _)) == writer_kills
   expect outcome.count(incident => incident is :counter_killed) == counter_kills
-  expect outcome.receipts.size == 24 - writer_kills
+  expect outcome.state.receipts.size == 24 - writer_kills
 }
 
 test "a stormy run has both kinds of repair, repeated positions, and each way to lose one" {
@@ -101,27 +102,27 @@ pub fn run_with_idle_readers() -> Run {
 
 test "a run is stopped if its readers never get past a dead writer" {
   outcome = run_with_idle_readers()
-  expect outcome.is_stuck and outcome.receipts.size == 2
+  expect outcome.state.is_stuck and outcome.state.receipts.size == 2
 }
 
 test "a run is stopped if one writer never finishes, but not until the others have" {
   var simulator = Simulator.new(no_kills)
   simulator.dead_writers.add(0)  // It goes on asking, and hears nothing.
   outcome = simulator.run_to_end()
-  expect outcome.is_stuck and outcome.receipts.size == 23
+  expect outcome.state.is_stuck and outcome.state.receipts.size == 23
 }
 
 test "a run is stopped if the counter never comes back" {
   var simulator = Simulator.new(no_kills)
   simulator.counter_downtime = 1 << 40
-  expect simulator.run_to_end().is_stuck
+  expect simulator.run_to_end().state.is_stuck
 }
 
 test "a run is stopped if writers lose every position, though the readers keep reading" {
   var simulator = Simulator.new(Settings { ..calm, writers: 1, readers: 1 })
   cluster.seal_for_good(edit simulator.cluster)
   outcome = simulator.run_to_end()
-  expect outcome.is_stuck and outcome.receipts.is_empty()
+  expect outcome.state.is_stuck and outcome.state.receipts.is_empty()
   expect outcome.readers[0].seen.size > 100
 }
 
@@ -133,7 +134,7 @@ test "a run is stopped if a writer goes on taking positions after the last line"
 
   // The readers fill each of its holes, but that brings the end no nearer.
   expect not simulator.makes_progress(1000)
-  expect simulator.run_to_end().is_stuck
+  expect simulator.run_to_end().state.is_stuck
 }
 
 test "it's stuck even if it takes none for a while, and the readers have plenty to read" {
@@ -167,7 +168,7 @@ test "a run that can't finish is stopped, whatever keeps it going and whenever t
     :counter_stays_down => simulator.counter_downtime = 1 << 40
   }
 
-  expect simulator.run_to_end().is_stuck
+  expect simulator.run_to_end().state.is_stuck
 }
 
 test "a run that's only slow isn't stopped, and being suspected doesn't change it" {
@@ -179,7 +180,8 @@ test "a run that's only slow isn't stopped, and being suspected doesn't change i
   expect unwatched.history.ticks > 3 * suspicious_ticks
 
   outcome = run(settings)
-  expect not outcome.is_stuck and outcome.history == unwatched.history
+  expect not outcome.state.is_stuck and outcome.history == unwatched.history
+  expect outcome.state.submitted == unwatched.submitted
 }
 
 test "a good run never looks stuck, wherever it's tried" (scenario: Scenario) {
@@ -223,7 +225,7 @@ test "nor does one whose counter repeats a long stretch of positions that are no
 
   simulator.dead_writers.clear()
   expect not simulator.is_stuck()
-  expect simulator.run_to_end().receipts.map(receipt => receipt.position) == [100]
+  expect simulator.run_to_end().state.receipts.map(receipt => receipt.position) == [100]
 }
 
 // The incidents that a tick must have had, judging only by the machines before and after it. Lost
