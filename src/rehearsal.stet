@@ -5,6 +5,7 @@ import ./cluster { Cluster, Event }
 import ./end_state { EndState }
 import ./guarantees
 import ./handover { adds_only_own_lines, changes_hands, line_at_head, writers_know }
+import ./incidents { Incident, Lookout }
 import ./isolation { is_out, keeps_sealing, moves_only, spares }
 import ./log { Layout, Line, NodeId, Position, Service }
 import ./messages { Address }
@@ -12,7 +13,7 @@ import ./names { Names }
 import ./network
 import ./reads { Findings, Sightings, is_complete }
 import ./script { Mistake, Step }
-import ./simulator { Incident, Repair }
+import ./simulator { Repair }
 
 pub type Happening =
   | won(writer: Size, Position)
@@ -40,8 +41,7 @@ pub type Rehearsal {
   // The dead writers whose lines have been taken over.
   handed_over: Set<Size> = Set(),
   down: Set<NodeId> = Set(),
-  // No position from here on has been handed out in any epoch.
-  first_fresh: Position = 0,
+  lookout: Lookout = Lookout.new(),
   submitted: List<Line> = [],
   happenings: List<(Size, Happening)> = [],
   reads_done: Size = 0,
@@ -336,24 +336,19 @@ fn Rehearsal.findings(self, id: Size) -> Findings {
 // More than any step needs. A machine may wait to send again, and then takes a tick for each
 // request. A reader may repair every position, and a writer may lose one before it wins another.
 fn Rehearsal.ticks_to_finish(self) -> Int {
-  100 + (@first_fresh + 2) * (@cluster.layout.length + 1)
+  100 + (@lookout.first_fresh + 2) * (@cluster.layout.length + 1)
 }
 
 fn Rehearsal.record(edit self, event: Event) {
   claim adds_no_ending(old @happenings, @happenings)
   claim keeps_notes(old @happenings, @happenings)
 
+  if @lookout.spot(event) is some(incident) { @note(:incident(incident)) }
   match event {
-    :granted(ticket) => {
-      if ticket.position < @first_fresh { @note(:incident(:repeated(ticket.position))) }
-      @first_fresh = max(@first_fresh, ticket.position + 1)
-    }
-    :resumed(position) => @note(:incident(:counter_resumed(position)))
     :stored(:reader(reader), node, position, value) =>
       @note_repair(Repair { tick: @line_number, reader, node, position, value })
-    :stored(_, _, _, _) => {}
     :tried(writer, :won(receipt)) => @note(:won(writer, receipt.position))
-    :tried(writer, :lost(position, loss)) => @note(:incident(:lost(writer, position, loss)))
+    else => {}
   }
 }
 

@@ -1,12 +1,13 @@
 // Turns a run's record into text.
 import ./columns
 import ./end_state { EndState }
+import ./incidents { Incident }
 import ./log { Position, Service }
 import ./messages { Address }
 import ./names { Names }
 import ./reads { Findings }
 import ./rehearsal { Happening, Transcript }
-import ./simulator { History, Incident, Repair, Run }
+import ./simulator { History, Repair, Run }
 import ./writer { Loss }
 
 pub fn whole_run(run: Run) -> Text {

@@ -4,26 +4,19 @@
 import random { Rng }
 import ./cluster { Cluster, Event }
 import ./end_state { EndState }
+import ./incidents { Incident, Lookout }
 import ./log { Layout, Line, NodeId, Position, Value }
 import ./messages { Address }
 import ./reader { Reader }
 import ./record { gained, gave_up, is_true_loss }
 import ./settings { Percent, Settings }
 import ./workload { Source }
-import ./writer { Loss }
 
 const max_downtime_ticks = 4
 
 // How long a run goes without progress before it's suspected of being stuck. A shorter time would
 // give the same verdicts, but each suspicion costs a copy of the whole run.
 const suspicious_ticks = 10_000
-
-pub type Incident =
-  | writer_killed(writer: Size, Position, rank: Size)  // `rank` nodes had confirmed its entry
-  | counter_killed
-  | counter_resumed(at: Position)
-  | repeated(Position)
-  | lost(writer: Size, Position, Loss)
 
 // A reader gave a node a value that it lacked.
 pub data Repair { tick: Size, reader: Size, node: NodeId, position: Position, value: Value }
@@ -53,8 +46,7 @@ type Simulator {
   // For each kill of the counter that's to come, how many lines are submitted first. Latest first.
   counter_kills: List<Int>,
   counter_downtime: Size = 0,
-  // No position from here on has been handed out in any epoch.
-  first_fresh: Position = 0,
+  lookout: Lookout = Lookout.new(),
   submitted: List<Line> = [],
   history: History = History {},
 }
@@ -89,13 +81,13 @@ fn Simulator.run_to_end(take self) -> Run {
 // Runs for this many ticks or to the end, and returns whether it got anywhere. It didn't if new
 // positions were handed out after the last line, since the readers could chase those for good.
 fn Simulator.makes_progress(edit self, ticks: Int) -> Bool {
-  (before, was_writing, positions) = (@progress(), @is_writing(), @first_fresh)
+  (before, was_writing, positions) = (@progress(), @is_writing(), @lookout.first_fresh)
   for _ in 0..ticks {
     if @is_finished() { return true }
     @tick()
   }
 
-  @progress() > before and (was_writing or @first_fresh == positions)
+  @progress() > before and (was_writing or @lookout.first_fresh == positions)
 }
 
 // Grows as the run gets nearer to its end. Reading doesn't count until the writers are done, since
@@ -104,7 +96,7 @@ fn Simulator.makes_progress(edit self, ticks: Int) -> Bool {
 fn Simulator.progress(self) -> Int {
   done = @lines_done() + @settings.counter_kills - @counter_kills.size
   if @is_writing() { return done }
-  done + @cluster.readers.sum(reader => min(reader.seen.size, @first_fresh))
+  done + @cluster.readers.sum(reader => min(reader.seen.size, @lookout.first_fresh))
 }
 
 // No time limit could tell a stuck run from an unlucky one, since at --loss 99 a good run takes
@@ -127,7 +119,7 @@ fn Simulator.is_stuck(self) -> Bool {
 // resends, a reader's patience and a trip down a chain. A writer may also lose every position that
 // the counter has yet to repeat, since readers could have filled them all.
 fn Simulator.ticks_to_progress(self) -> Int {
-  to_repeat = max(@first_fresh - @cluster.counter.next, 0)
+  to_repeat = max(@lookout.first_fresh - @cluster.counter.next, 0)
   100 + @settings.patience + 10 * (@settings.chain_length + to_repeat)
 }
 
@@ -289,16 +281,9 @@ fn Simulator.carry(edit self, index: Size) {
 fn Simulator.happens(edit self, chance: Percent) -> Bool { @rng.below(100) < chance }
 
 fn Simulator.record(edit self, event: Event) {
-  match event {
-    :granted(ticket) => {
-      if ticket.position < @first_fresh { @note(:repeated(ticket.position)) }
-      @first_fresh = max(@first_fresh, ticket.position + 1)
-    }
-    :resumed(position) => @note(:counter_resumed(position))
-    :stored(:reader(reader), node, position, value) =>
-      @history.repairs.push(Repair { tick: @history.ticks, reader, node, position, value })
-    :tried(writer, :lost(position, loss)) => @note(:lost(writer, position, loss))
-    :stored(_, _, _, _) | :tried(_, :won(_)) => {}
+  if @lookout.spot(event) is some(incident) { @note(incident) }
+  if event is :stored(:reader(reader), node, position, value) {
+    @history.repairs.push(Repair { tick: @history.ticks, reader, node, position, value })
   }
 }
 
