@@ -1,10 +1,10 @@
 // Checks a run against the rules, using only its record and none of the machines' logic.
 import ./end_state { EndState }
+import ./history { Run }
 import ./log { Line, Position, Value }
 import ./names { Names }
 import ./reader { Sighting }
-import ./rehearsal { Transcript }
-import ./simulator { Run }
+import ./transcript { Transcript }
 
 pub type Violation =
   | stuck

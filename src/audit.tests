@@ -3,6 +3,8 @@ import ./reader { Reader }
 import ./reads { Findings }
 import ./samples { Scenario }
 import ./settings { Settings }
+import ./simulator
+import ./rehearsal
 
 test "no run breaks a rule" (scenario: Scenario) {
   expect violations(simulator.run(scenario.settings())) == []

@@ -2,6 +2,7 @@
 import ./cluster { Cluster }
 import ./log { NodeId }
 import ./messages { Address }
+import ./network { Blocker }
 
 // No writer or reader but this machine has changed. The counter may have handed out positions, but
 // unless it's this machine, it hasn't restarted or got on with its sealing.
@@ -29,7 +30,9 @@ pub spec fn spares(before: Cluster, after: Cluster, nodes: Set<NodeId>) -> Bool 
 }
 
 // It's a node that's down, or a counter that's still sealing.
-pub spec fn is_out(cluster: Cluster, down: Set<NodeId>, machine: Address) -> Bool {
-  (machine is :node(id) and down.has(id))
-    or (machine is :counter and not cluster.counter.is_serving())
+pub spec fn is_out(cluster: Cluster, down: Set<NodeId>, blocker: Blocker) -> Bool {
+  match blocker {
+    :node(id) => down.has(id)
+    :counter => not cluster.counter.is_serving()
+  }
 }

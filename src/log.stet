@@ -27,6 +27,11 @@ pub data Entry { line: Line, epoch: Epoch, link: Link }
 
 pub type Value = entry(Entry) | junk
 
+// Returns none for junk.
+pub fn Value.writer(self) -> Size? {
+  if self is :entry(entry) { entry.line.writer } else { none }
+}
+
 // A storage node. The one with rank 0 is the head of its chain.
 pub data NodeId { chain: Size, rank: Size }
 

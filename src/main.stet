@@ -4,13 +4,15 @@ import cli
 import io
 import system
 import ./audit { Violation }
+import ./history { Run }
 import ./log { Layout }
 import ./names { Names }
-import ./rehearsal { Rehearsal, Transcript }
+import ./rehearsal { Rehearsal }
 import ./report
 import ./script { Mistake }
 import ./settings { ScriptOptions, Settings }
-import ./simulator { Run }
+import ./simulator
+import ./transcript { Transcript }
 import ./workload { Source }
 
 fn main() -> u8 {

@@ -7,9 +7,12 @@ import ./isolation { is_out, moves_only, spares }
 import ./log { NodeId }
 import ./messages { Address, Packet }
 
+// What a machine may have to wait for.
+pub type Blocker = counter | node(NodeId)
+
 // What came of one machine's tick. `waits_for` didn't answer it, and if several nodes didn't,
 // that's the one in the lowest chain.
-pub data Exchange { events: List<Event>, waits_for: Address? }
+pub data Exchange { events: List<Event>, waits_for: Blocker? }
 
 // Lets a tick pass for this machine alone, and carries its requests and their replies.
 pub fn tick(edit cluster: Cluster, down: Set<NodeId>, machine: Address) -> Exchange {
@@ -21,7 +24,9 @@ pub fn tick(edit cluster: Cluster, down: Set<NodeId>, machine: Address) -> Excha
   claim cluster.layout == old cluster.layout and keeps_all(old cluster.nodes, cluster.nodes)
   claim moves_only(old cluster, cluster, machine)
   claim spares(old cluster, cluster, down)
-  claim if result.waits_for is some(other) { other != machine and is_out(old cluster, down, other) }
+  claim if result.waits_for is some(other) {
+    is_out(old cluster, down, other) and not (machine is :counter and other is :counter)
+  }
 
   // A reader that isn't kept waiting has learned how far the log goes.
   spec was_under_way = machine is :reader(reader) and is_under_way(old cluster, reader)
@@ -45,7 +50,7 @@ pub fn tick(edit cluster: Cluster, down: Set<NodeId>, machine: Address) -> Excha
     :node(_) => {}  // Nodes only answer.
   }
 
-  var events = List<Event>(), silent = List<NodeId>(), waits_for: Address? = none
+  var events = List<Event>(), silent = List<NodeId>(), waits_for: Blocker? = none
   while not cluster.in_flight.is_empty() {
     invariant every packet in cluster.in_flight { is_part_of(packet, machine) }
     invariant if machine is :node(_) { cluster.in_flight.is_empty() }

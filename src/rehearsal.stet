@@ -7,30 +7,12 @@ import ./guarantees
 import ./handover { adds_only_own_lines, changes_hands, line_at_head, writers_know }
 import ./incidents { Incident, Lookout }
 import ./isolation { is_out, keeps_sealing, moves_only, spares }
-import ./log { Layout, Line, NodeId, Position, Service }
+import ./log { Layout, Line, NodeId, Position, Service, Value }
 import ./messages { Address }
-import ./names { Names }
 import ./network
 import ./reads { Findings, Sightings, is_complete }
 import ./script { Mistake, Step }
-import ./simulator { Repair }
-
-pub type Happening =
-  | won(writer: Size, Position)
-  | paused(writer: Size, Position)
-  // With `stored_at`, the line was at that position's head already, and isn't appended again.
-  | took_over(writer: Size, from: Size, stored_at: Position?)
-  | waits(machine: Address, other: Address)
-  | incident(Incident)
-  | repaired(List<Repair>)  // all that a reader wrote at one position
-  | finished(Findings)
-
-pub data Transcript {
-  state: EndState,
-  happenings: List<(Size, Happening)>,  // each with its step's line number
-  names: Names,
-  sightings: Sightings,
-}
+import ./transcript { Actor, Happening, Transcript }
 
 pub type Rehearsal {
   cluster: Cluster,
@@ -196,7 +178,8 @@ fn Rehearsal.read(edit self, service: Service?) {
   // Rule 1. All that the reader saw is kept for the audit, whether it finished or waited.
   claim after Cluster.remove_reader(_) returned reader { Sightings.add(seen: reader.seen) called }
 
-  @run(:reader(@cluster.add_reader(patience: 0, service: service)))
+  _ = @cluster.add_reader(patience: 0, service: service)
+  @run(:reader)
   @sightings.add(@reads_done, @cluster.remove_reader().seen)
   @reads_done += 1
 }
@@ -276,18 +259,19 @@ fn Rehearsal.is_down(self, id: NodeId) -> Bool {
 }
 
 // Gives this machine ticks until it's done, pauses or waits.
-fn Rehearsal.run(edit self, machine: Address, pause_at: Size? = none) {
-  proved require if machine is :reader(id) { is_under_way(@cluster, id) }
-  claim is_turn_of(old self, self, machine)
+fn Rehearsal.run(edit self, actor: Actor, pause_at: Size? = none) {
+  proved require if actor is :reader { is_under_way(@cluster, @cluster.readers.size - 1) }
+  claim is_turn_of(old self, self, (old self).address_of(actor))
   claim @cluster.given == old @cluster.given
   claim every at in (old @happenings).size..@happenings.size {
     if @happenings[at].1 is :finished(findings) {
-      machine is :reader(id)
+      (old self).address_of(actor) is :reader(id)
         and findings.service == (old @cluster).readers[id].service
         and is_complete(findings, @cluster)
     }
   }
 
+  machine = @address_of(actor)
   for _ in 0..@ticks_to_finish() {
     invariant adds_no_ending(old @happenings, @happenings)
     invariant keeps_notes(old @happenings, @happenings)
@@ -299,7 +283,7 @@ fn Rehearsal.run(edit self, machine: Address, pause_at: Size? = none) {
     exchange = network.tick(edit @cluster, @down, machine)
     for event in exchange.events { @record(event) }
 
-    if exchange.waits_for is some(other) { return @note(:waits(machine, other)) }
+    if exchange.waits_for is some(other) { return @note(:waits(actor, other)) }
 
     match machine {
       :writer(id) => match @cluster.writers[id].stage {
@@ -315,6 +299,15 @@ fn Rehearsal.run(edit self, machine: Address, pause_at: Size? = none) {
   }
 
   @is_stuck = true
+}
+
+// The reader is the one that was added last.
+fn Rehearsal.address_of(self, actor: Actor) -> Address {
+  match actor {
+    :counter => :counter
+    :writer(id) => :writer(id)
+    :reader => :reader(@cluster.readers.size - 1)
+  }
 }
 
 fn Rehearsal.findings(self, id: Size) -> Findings {
@@ -345,20 +338,18 @@ fn Rehearsal.record(edit self, event: Event) {
 
   if @lookout.spot(event) is some(incident) { @note(:incident(incident)) }
   match event {
-    :stored(:reader(reader), node, position, value) =>
-      @note_repair(Repair { tick: @line_number, reader, node, position, value })
+    :stored(:reader(_), node, position, value) => @note_repair(node, position, value)
     :tried(writer, :won(receipt)) => @note(:won(writer, receipt.position))
     else => {}
   }
 }
 
 // A read ends by waiting or finishing, so a repair that was noted last is this reader's.
-fn Rehearsal.note_repair(edit self, write: Repair) {
-  if edit @happenings.last() is some((_, :repaired(writes)))
-      and writes[0].position == write.position {
-    writes.push(write)
+fn Rehearsal.note_repair(edit self, node: NodeId, position: Position, value: Value) {
+  if edit @happenings.last() is some((_, :repaired(at, _, nodes))) and at == position {
+    nodes.push(node)
   } else {
-    @note(:repaired([write]))
+    @note(:repaired(position, value.writer(), [node]))
   }
 }
 
@@ -374,7 +365,8 @@ spec fn is_turn_of(before: Rehearsal, after: Rehearsal, machine: Address) -> Boo
     and keeps_notes(before.happenings, after.happenings)
     and every at in before.happenings.size..after.happenings.size {
       if after.happenings[at].1 is :waits(_, other) {
-        other != machine and is_out(before.cluster, before.down, other)
+        is_out(before.cluster, before.down, other)
+          and not (machine is :counter and other is :counter)
       }
     }
 }
@@ -383,7 +375,11 @@ spec fn is_turn_of(before: Rehearsal, after: Rehearsal, machine: Address) -> Boo
 spec fn keeps_notes(before: [(Size, Happening)], after: [(Size, Happening)]) -> Bool {
   every at, row in before {
     at < after.size
-      and if row.1 is :repaired(_) { after[at].1 is :repaired(_) } else { after[at] == row }
+      and if row.1 is :repaired(_, _, _) {
+        after[at].1 is :repaired(_, _, _)
+      } else {
+        after[at] == row
+      }
   }
 }
 

@@ -1,5 +1,5 @@
 import bytes
-import ./log { Value }
+import ./network { Blocker }
 import ./report
 
 const layout = Layout { chains: 3, length: 3 }
@@ -31,7 +31,7 @@ fn last_step(script: Str) -> List<Happening> {
     .map(((_, happening)) => copy happening)
 }
 
-fn node(chain: Size, rank: Size) -> Address { :node(NodeId { chain, rank }) }
+fn node(chain: Size, rank: Size) -> Blocker { :node(NodeId { chain, rank }) }
 
 // The reader has read a log that's empty, or has only this line.
 fn finished(reader: Size, text: Str? = none) -> Happening {
@@ -56,13 +56,13 @@ test last_step {
   "begin a 0 s x;read;resume a"              => [:incident(:lost(0, 0, :to_junk)), :won(0, 1)]
   "append a s x;down 0.1;restart"            => [:incident(:counter_resumed(1))]
   "down 2.0;down 1.0;restart"                => [:waits(:counter, node(1, 0))]
-  "down 1.0;restart;up 1.0;read"             => [:waits(:reader(0), :counter)]
+  "down 1.0;restart;up 1.0;read"             => [:waits(:reader, :counter)]
   "down 1.0;restart;down 0.0;resume counter" => [:waits(:counter, node(1, 0))]
   "down 1.0;restart;down 0.0;restart"        => [:waits(:counter, node(0, 0))]
   "down 1.0;restart;up 1.0;resume counter"   => [:incident(:counter_resumed(0))]
   "read"                                     => [finished(0)]
   "read;append a s x;down 0.0;down 0.1;read" => [finished(1, "x")]
-  "begin a 1 s x;down 0.1;read"              => [:waits(:reader(0), node(0, 1))]
+  "begin a 1 s x;down 0.1;read"              => [:waits(:reader, node(0, 1))]
 }
 
 test "a handover goes on as an append does" {
@@ -94,14 +94,13 @@ test "nor is one that reached a head after an earlier handover" {
 }
 
 test "a reader's writes at each position make one repair" {
-  var repairs = List<(Position, Bool, List<Text>)>()
+  var repairs = List<(Position, Size?, List<Text>)>()
   for happening in last_step("begin a 1 s x;begin b 0 s y;down 1.1;read") {
-    :repaired(writes) = happening else continue
-    nodes = writes.map(write => write.node.name())
-    repairs.push((writes[0].position, writes[0].value == Value.junk, nodes))
+    :repaired(position, writer, nodes) = happening else continue
+    repairs.push((position, writer, nodes.map(id => id.name())))
   }
 
-  expect repairs == [(0, false, ["0.1", "0.2"]), (1, true, ["1.0"])]
+  expect repairs == [(0, some(0), ["0.1", "0.2"]), (1, none, ["1.0"])]
 }
 
 test "a step that doesn't fit is refused" {

@@ -1,13 +1,13 @@
 // Turns a run's record into text.
 import ./columns
 import ./end_state { EndState }
+import ./history { History, Run }
 import ./incidents { Incident }
-import ./log { Position, Service }
-import ./messages { Address }
+import ./log { NodeId, Position, Service }
 import ./names { Names }
+import ./network { Blocker }
 import ./reads { Findings }
-import ./rehearsal { Happening, Transcript }
-import ./simulator { History, Repair, Run }
+import ./transcript { Actor, Happening, Transcript }
 import ./writer { Loss }
 
 pub fn whole_run(run: Run) -> Text {
@@ -59,12 +59,11 @@ fn narrate(happening: Happening, names: Names) -> List<Text> {
       position = stored_at else return [first]
       [first, "the line is already at position {position}, so {taker} doesn't append it again"]
     }
-    :waits(machine, other) => ["{who(machine, names)} waits for {who(other, names)}"]
+    :waits(actor, blocker) => ["{actor_name(actor, names)} waits for {blocker_name(blocker)}"]
     :incident(incident) => [describe(incident, names)]
-    :repaired(writes) => {
-      first = writes[0]
-      ["position {first.position}: {what_was_done(first, names)} on {nodes_written(writes)}"]
-    }
+    :repaired(position, writer, nodes) => [
+      "position {position}: {what_was_done(writer, nodes, names)} on {node_names(nodes)}",
+    ]
     :finished(Findings { lines, positions_read, .. }) => {
       found = lines.map(((position, line)) => "found {position} {line.service} {line.text}")
       found + ["positions read: {positions_read}"]
@@ -72,12 +71,18 @@ fn narrate(happening: Happening, names: Names) -> List<Text> {
   }
 }
 
-fn who(machine: Address, names: Names) -> Text {
-  match machine {
+fn actor_name(actor: Actor, names: Names) -> Text {
+  match actor {
+    :counter => "the counter"
+    :writer(id) => "writer {names.writer(id)}"
+    :reader => "the reader"
+  }
+}
+
+fn blocker_name(blocker: Blocker) -> Text {
+  match blocker {
     :counter => "the counter"
     :node(id) => "node {id.name()}"
-    :writer(id) => "writer {names.writer(id)}"
-    :reader(_) => "the reader"
   }
 }
 
@@ -127,19 +132,21 @@ fn repairs(history: History) -> Text {
   var rows = List<List<Text>>()
   for _, writes in history.repairs.group_by(repair => (repair.position, repair.reader)) {
     first = writes[0]
-    nodes = nodes_written(writes)
-    rows.push(["{first.tick}", "{first.position}", "{first.reader}", what_was_done(first), nodes])
+    nodes = writes.map(write => write.node)
+    what = what_was_done(first.value.writer(), nodes)
+    rows.push(["{first.tick}", "{first.position}", "{first.reader}", what, node_names(nodes)])
   }
 
   section("Repairs", ["tick", "position", "reader", "what", "nodes written"], 3, rows)
 }
 
-fn nodes_written(writes: [Repair]) -> Text { writes.map(write => write.node.name()).join(" ") }
+fn node_names(nodes: [NodeId]) -> Text { nodes.map(node => node.name()).join(" ") }
 
-fn what_was_done(repair: Repair, names: Names = :numbers) -> Text {
-  match repair.value {
-    :entry(entry) => "completed writer {names.writer(entry.line.writer)}'s entry"
-    :junk => if repair.node.rank == 0 { "filled with junk" } else { "completed the junk" }
+// A repair gave these nodes this writer's entry, or junk if there's no writer.
+fn what_was_done(writer: Size?, nodes: [NodeId], names: Names = :numbers) -> Text {
+  match writer {
+    some(id) => "completed writer {names.writer(id)}'s entry"
+    none => if nodes[0].rank == 0 { "filled with junk" } else { "completed the junk" }
   }
 }
 

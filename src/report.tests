@@ -1,5 +1,8 @@
-import ./log { NodeId, Value }
+import ./history { Repair }
+import ./log { Value }
 import ./samples { Scenario, entry }
+import ./simulator
+import ./rehearsal
 
 // No two numbers in a case are equal, so none can stand in for another.
 test describe {

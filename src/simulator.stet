@@ -4,8 +4,9 @@
 import random { Rng }
 import ./cluster { Cluster, Event }
 import ./end_state { EndState }
+import ./history { History, Repair, Run }
 import ./incidents { Incident, Lookout }
-import ./log { Layout, Line, NodeId, Position, Value }
+import ./log { Layout, Line, NodeId, Position }
 import ./messages { Address }
 import ./reader { Reader }
 import ./record { gained, gave_up, is_true_loss }
@@ -17,21 +18,6 @@ const max_downtime_ticks = 4
 // How long a run goes without progress before it's suspected of being stuck. A shorter time would
 // give the same verdicts, but each suspicion costs a copy of the whole run.
 const suspicious_ticks = 10_000
-
-// A reader gave a node a value that it lacked.
-pub data Repair { tick: Size, reader: Size, node: NodeId, position: Position, value: Value }
-
-pub data Traffic { delivered: Size = 0, lost: Size = 0, repeated: Size = 0 }
-
-// What happened along the way.
-pub data History {
-  ticks: Size = 0,
-  traffic: Traffic = Traffic {},
-  incidents: List<(Size, Incident)> = [],  // each with its tick
-  repairs: List<Repair> = [],
-}
-
-pub data Run { state: EndState, readers: List<Reader>, history: History }
 
 // A live writer. If its line is doomed, it dies when it gets to the node of that rank.
 data Worker { id: Size, dies_at_rank: Size? = none }
