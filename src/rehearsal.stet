@@ -11,6 +11,7 @@ import ./log { Layout, Line, NodeId, Position, Service, Value }
 import ./messages { Address }
 import ./network
 import ./reads { Findings, Sightings, is_complete }
+import ./roster { Roster }
 import ./script { Mistake, Step }
 import ./transcript { Actor, Happening, Transcript }
 
@@ -18,10 +19,7 @@ pub type Rehearsal {
   cluster: Cluster,
   // How many lines of the script it has taken.
   pub readonly line_number: Size = 0,
-  writer_ids: Map<Text, Size> = Map(),
-  dead_writers: Set<Size> = Set(),
-  // The dead writers whose lines have been taken over.
-  handed_over: Set<Size> = Set(),
+  roster: Roster = Roster.new(),
   down: Set<NodeId> = Set(),
   lookout: Lookout = Lookout.new(),
   submitted: List<Line> = [],
@@ -37,11 +35,7 @@ pub type Rehearsal {
   // Rule 1. What any read has seen, whether it finished or waited, is still there.
   claim @sightings.agree_with(@cluster.layout, @cluster.nodes)
   // Each writer has a name of its own.
-  claim every name, id in @writer_ids {
-    id < @cluster.writers.size and every other, other_id in @writer_ids {
-      if id == other_id { name == other }
-    }
-  }
+  claim @roster.size() == @cluster.writers.size
 
 pub fn Rehearsal.new(layout: Layout) -> Rehearsal { Rehearsal { cluster: Cluster.new(layout) } }
 
@@ -56,7 +50,7 @@ pub fn Rehearsal.into_transcript(take self) -> Transcript {
   Transcript {
     state: EndState.of(@cluster, @submitted, @is_stuck),
     happenings: @happenings,
-    names: :given(@writer_ids.keys()),
+    names: @roster.names(),
     sightings: @sightings,
   }
 }
@@ -68,8 +62,8 @@ fn Rehearsal.take_step(edit self, step: Step) {
   claim every id, writer in before.writers {
     identical(@cluster.writers.get(id), some(writer))
       or (step is :append(name, _, _, _) | :resume(name) | :handover(_, name)
-        and (old @writer_ids).get(name) == id
-        and not (old @dead_writers).has(id))
+        and (old @roster).find(name) == id
+        and not (old @roster).is_dead(id))
   }
 
   claim identical(@cluster.readers, before.readers)
@@ -90,10 +84,13 @@ fn Rehearsal.take_step(edit self, step: Step) {
   }
 
   // Rule 4. A dead writer's line that hasn't reached a head never will, so it can be sent again.
-  claim every id in old @dead_writers { @dead_writers.has(id) }
-  claim every id in old @handed_over { @handed_over.has(id) }
+  claim every id: Size {
+    (if (old @roster).is_dead(id) { @roster.is_dead(id) })
+      and if (old @roster).has_handed_over(id) { @roster.has_handed_over(id) }
+  }
+
   claim every position: Position {
-    if line_at_head(@cluster, position) is some(line) and (old @dead_writers).has(line.writer) {
+    if line_at_head(@cluster, position) is some(line) and (old @roster).is_dead(line.writer) {
       line_at_head(before, position) == line
     }
   }
@@ -121,14 +118,14 @@ fn Rehearsal.take_step(edit self, step: Step) {
       @append(@new_or_idle_writer(name), service, text, pause_at)
     }
     :resume(name) => {
-      id = @live_writer(name)
+      id = @roster.live_writer(name)
       if @is_idle(id) {
         fail Mistake { message: "writer {name} has nothing to resume" }
       }
 
       @run(:writer(id))
     }
-    :kill(name) => @dead_writers.add(@live_writer(name))
+    :kill(name) => @roster.kill(name)
     :handover(from, to) => @hand_over(from, to)
     :restart => {
       @cluster.restart_counter()
@@ -199,12 +196,12 @@ fn Rehearsal.hand_over(edit self, from: Str, to: Str) {
   // Rules 4, 5 and 7. A dead writer's line changes hands once, and is sent again exactly if no
   // head has it.
   claim if succeeds {
-    (old @writer_ids).get(from) is some(giver)
-      and (old @dead_writers).has(giver)
-      and not (old @handed_over).has(giver)
-      and @handed_over.has(giver)
+    (old @roster).find(from) is some(giver)
+      and (old @roster).is_dead(giver)
+      and not (old @roster).has_handed_over(giver)
+      and @roster.has_handed_over(giver)
       and (old @cluster).writers[giver].stage is :asking(unfinished) | :writing(unfinished, _)
-      and @writer_ids.get(to) is some(taker)
+      and @roster.find(to) is some(taker)
       and changes_hands(old @cluster, @cluster, unfinished, taker)
   }
 
@@ -214,11 +211,7 @@ fn Rehearsal.hand_over(edit self, from: Str, to: Str) {
     if @happenings[at].1 is :waits(_, other) { is_out(old @cluster, @down, other) }
   }
 
-  dead = @known_writer(from)
-  if not @dead_writers.has(dead) { fail Mistake { message: "writer {from} is alive" } }
-  if @handed_over.has(dead) {
-    fail Mistake { message: "writer {from} has handed its line over already" }
-  }
+  dead = @roster.giver(from)
 
   // Once the head has confirmed a line, readers will complete it, so another copy would break
   // rule 4.
@@ -229,25 +222,19 @@ fn Rehearsal.hand_over(edit self, from: Str, to: Str) {
   }
 
   id = @new_or_idle_writer(to)
-  @handed_over.add(dead)
+  @roster.note_handover(dead)
   @note(:took_over(id, dead, stored_at))
   if stored_at is none { @append(id, line.service, line.text) }
 }
 
 fn Rehearsal.new_or_idle_writer(edit self, name: Str) -> Size {
-  if not @writer_ids.has(name) { @writer_ids[name] = @cluster.add_writer() }
-  id = @live_writer(name)
+  if @roster.find(name) is none {
+    @roster.add(name)
+    _ = @cluster.add_writer()
+  }
+
+  id = @roster.live_writer(name)
   if not @is_idle(id) { fail Mistake { message: "writer {name} is busy" } }
-  id
-}
-
-fn Rehearsal.known_writer(self, name: Str) -> Size {
-  @writer_ids.get(name) else fail Mistake { message: "there's no writer {name}" }
-}
-
-fn Rehearsal.live_writer(self, name: Str) -> Size {
-  id = @known_writer(name)
-  if @dead_writers.has(id) { fail Mistake { message: "writer {name} is dead" } }
   id
 }
 
