@@ -48,7 +48,7 @@ fn rehearse(layout: Layout) -> u8 {
     return match e {
       Mistake(mistake) => io.report(
         2,
-        "sharedlog: line {rehearsal.line_number}: {system.unquoted_line(mistake.message)}",
+        "sharedlog: line {rehearsal.line_number()}: {system.unquoted_line(mistake.message)}",
       )
       io.Error(reason) => io.report(2, "sharedlog: can't read the script: {reason}")
     }

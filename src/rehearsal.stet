@@ -1,31 +1,24 @@
 // Runs a cluster by a script. Each step lets one machine run by itself, until it has done what was
 // asked or has to wait. A paused, waiting or dead machine is one that gets no ticks.
 import ./catch_up { has_caught_up, is_under_way }
-import ./cluster { Cluster, Event }
-import ./end_state { EndState }
+import ./cluster { Cluster }
 import ./guarantees
 import ./handover { adds_only_own_lines, changes_hands, line_at_head, writers_know }
-import ./incidents { Incident, Lookout }
 import ./isolation { is_out, keeps_sealing, moves_only, spares }
-import ./log { Layout, Line, NodeId, Position, Service, Value }
+import ./log { Layout, Line, NodeId, Position, Service }
 import ./messages { Address }
 import ./network
+import ./notebook { Notebook, adds_no_ending, keeps_notes }
 import ./reads { Findings, Sightings, is_complete }
 import ./roster { Roster }
 import ./script { Mistake, Step }
-import ./transcript { Actor, Happening, Transcript }
+import ./transcript { Actor, Transcript }
 
 pub type Rehearsal {
   cluster: Cluster,
-  // How many lines of the script it has taken.
-  pub readonly line_number: Size = 0,
   roster: Roster = Roster.new(),
   down: Set<NodeId> = Set(),
-  lookout: Lookout = Lookout.new(),
-  submitted: List<Line> = [],
-  happenings: List<(Size, Happening)> = [],
-  reads_done: Size = 0,
-  sightings: Sightings = Sightings.new(),
+  notebook: Notebook = Notebook.new(),
   is_stuck: Bool = false,
 }
   // A step leaves no packet behind, which could move its machine during another's step.
@@ -33,26 +26,24 @@ pub type Rehearsal {
   // A writer that's paused, waiting or dead knows whether its line has reached the head.
   claim writers_know(@cluster)
   // Rule 1. What any read has seen, whether it finished or waited, is still there.
-  claim @sightings.agree_with(@cluster.layout, @cluster.nodes)
+  claim @notebook.sightings.agree_with(@cluster.layout, @cluster.nodes)
   // Each writer has a name of its own.
   claim @roster.size() == @cluster.writers.size
 
 pub fn Rehearsal.new(layout: Layout) -> Rehearsal { Rehearsal { cluster: Cluster.new(layout) } }
 
+// How many lines of the script it has taken.
+pub fn Rehearsal.line_number(self) -> Size { @notebook.line_number }
+
 // Fails if the line is malformed, or its step doesn't fit.
 pub fn Rehearsal.take_line(edit self, line: [u8]) {
   if @is_stuck { return }
-  @line_number += 1
+  @notebook.next_line()
   if script.parse(line) is some(step) { @take_step(step) }
 }
 
 pub fn Rehearsal.into_transcript(take self) -> Transcript {
-  Transcript {
-    state: EndState.of(@cluster, @submitted, @is_stuck),
-    happenings: @happenings,
-    names: @roster.names(),
-    sightings: @sightings,
-  }
+  @notebook.into_transcript(@cluster, @roster.names(), @is_stuck)
 }
 
 fn Rehearsal.take_step(edit self, step: Step) {
@@ -79,8 +70,8 @@ fn Rehearsal.take_step(edit self, step: Step) {
   }
 
   // Rule 6. It waits only for a node that was down, or a counter that was already sealing.
-  claim every at in (old @happenings).size..@happenings.size {
-    if @happenings[at].1 is :waits(_, other) { is_out(before, old @down, other) }
+  claim every at in (old @notebook).happenings.size..@notebook.happenings.size {
+    if @notebook.happenings[at].1 is :waits(_, other) { is_out(before, old @down, other) }
   }
 
   // Rule 4. A dead writer's line that hasn't reached a head never will, so it can be sent again.
@@ -96,13 +87,12 @@ fn Rehearsal.take_step(edit self, step: Step) {
   }
 
   // Rules 1 and 8. What earlier reads saw and found stays as it was.
-  claim @sightings.includes(old @sightings)
-  claim keeps_notes(old @happenings, @happenings)
+  claim keeps_notes(old @notebook, @notebook)
 
   // Rule 5. A read that finishes has found all that it asked for.
   claim if step is :read(service) {
-    every at in (old @happenings).size..@happenings.size {
-      if @happenings[at].1 is :finished(findings) {
+    every at in (old @notebook).happenings.size..@notebook.happenings.size {
+      if @notebook.happenings[at].1 is :finished(findings) {
         findings.service == service and is_complete(findings, @cluster)
       }
     }
@@ -161,24 +151,22 @@ fn Rehearsal.read(edit self, service: Service?) {
     }
   }
 
-  claim every at in (old @happenings).size..@happenings.size {
-    match @happenings[at].1 {
+  claim every at in (old @notebook).happenings.size..@notebook.happenings.size {
+    match @notebook.happenings[at].1 {
       :waits(_, other) => is_out(old @cluster, @down, other)
       :finished(findings) => findings.service == service and is_complete(findings, @cluster)
       else => true
     }
   }
 
-  claim keeps_notes(old @happenings, @happenings)
-  claim @sightings.includes(old @sightings)
+  claim keeps_notes(old @notebook, @notebook)
 
   // Rule 1. All that the reader saw is kept for the audit, whether it finished or waited.
   claim after Cluster.remove_reader(_) returned reader { Sightings.add(seen: reader.seen) called }
 
   _ = @cluster.add_reader(patience: 0, service: service)
   @run(:reader)
-  @sightings.add(@reads_done, @cluster.remove_reader().seen)
-  @reads_done += 1
+  @notebook.close_read(@cluster.remove_reader().seen)
 }
 
 fn Rehearsal.append(edit self, id: Size, service: Service, text: Text, pause_at: Size? = none) {
@@ -187,7 +175,8 @@ fn Rehearsal.append(edit self, id: Size, service: Service, text: Text, pause_at:
     == old @cluster.given
       + [Line { writer: id, number: (old @cluster).writers[id].receipts.size, service, text }]
 
-  @submitted.push(Line { writer: id, number: @cluster.writers[id].receipts.size, service, text })
+  number = @cluster.writers[id].receipts.size
+  @notebook.note_submitted(Line { writer: id, number, service, text })
   @cluster.append(id, service, text)
   @run(:writer(id), pause_at)
 }
@@ -206,9 +195,9 @@ fn Rehearsal.hand_over(edit self, from: Str, to: Str) {
   }
 
   claim spares(old @cluster, @cluster, @down)
-  claim keeps_notes(old @happenings, @happenings)
-  claim every at in (old @happenings).size..@happenings.size {
-    if @happenings[at].1 is :waits(_, other) { is_out(old @cluster, @down, other) }
+  claim keeps_notes(old @notebook, @notebook)
+  claim every at in (old @notebook).happenings.size..@notebook.happenings.size {
+    if @notebook.happenings[at].1 is :waits(_, other) { is_out(old @cluster, @down, other) }
   }
 
   dead = @roster.giver(from)
@@ -223,7 +212,7 @@ fn Rehearsal.hand_over(edit self, from: Str, to: Str) {
 
   id = @new_or_idle_writer(to)
   @roster.note_handover(dead)
-  @note(:took_over(id, dead, stored_at))
+  @notebook.note(:took_over(id, dead, stored_at))
   if stored_at is none { @append(id, line.service, line.text) }
 }
 
@@ -250,8 +239,8 @@ fn Rehearsal.run(edit self, actor: Actor, pause_at: Size? = none) {
   proved require if actor is :reader { is_under_way(@cluster, @cluster.readers.size - 1) }
   claim is_turn_of(old self, self, (old self).address_of(actor))
   claim @cluster.given == old @cluster.given
-  claim every at in (old @happenings).size..@happenings.size {
-    if @happenings[at].1 is :finished(findings) {
+  claim every at in (old @notebook).happenings.size..@notebook.happenings.size {
+    if @notebook.happenings[at].1 is :finished(findings) {
       (old self).address_of(actor) is :reader(id)
         and findings.service == (old @cluster).readers[id].service
         and is_complete(findings, @cluster)
@@ -260,26 +249,27 @@ fn Rehearsal.run(edit self, actor: Actor, pause_at: Size? = none) {
 
   machine = @address_of(actor)
   for _ in 0..@ticks_to_finish() {
-    invariant adds_no_ending(old @happenings, @happenings)
-    invariant keeps_notes(old @happenings, @happenings)
+    invariant adds_no_ending(old @notebook, @notebook)
+    invariant keeps_notes(old @notebook, @notebook)
     invariant if machine is :reader(id) {
       is_under_way(@cluster, id)
         and @cluster.readers[id].service == (old @cluster).readers[id].service
     }
 
     exchange = network.tick(edit @cluster, @down, machine)
-    for event in exchange.events { @record(event) }
+    for event in exchange.events { @notebook.note_event(event) }
 
-    if exchange.waits_for is some(other) { return @note(:waits(actor, other)) }
+    if exchange.waits_for is some(other) { return @notebook.note(:waits(actor, other)) }
 
     match machine {
       :writer(id) => match @cluster.writers[id].stage {
         :idle => return
-        :writing(_, write) if write.rank == pause_at => return @note(:paused(id, write.position))
+        :writing(_, write) if write.rank == pause_at =>
+          return @notebook.note(:paused(id, write.position))
         else => {}
       }
       :reader(id) => if @cluster.readers[id].stage is :asking {
-        return @note(:finished(@findings(id)))
+        return @notebook.note(:finished(@findings(id)))
       }
       :counter | :node(_) => if @cluster.counter.is_serving() { return }
     }
@@ -305,7 +295,7 @@ fn Rehearsal.findings(self, id: Size) -> Findings {
   reader = @cluster.readers[id]
   proof guarantees.finished_reads_are_exact(@cluster, id)
   Findings {
-    reader: @reads_done,
+    reader: @notebook.reads_done,
     service: reader.service,
     lines: reader.lines(),
     positions_read: reader.seen.size,
@@ -316,32 +306,7 @@ fn Rehearsal.findings(self, id: Size) -> Findings {
 // More than any step needs. A machine may wait to send again, and then takes a tick for each
 // request. A reader may repair every position, and a writer may lose one before it wins another.
 fn Rehearsal.ticks_to_finish(self) -> Int {
-  100 + (@lookout.first_fresh + 2) * (@cluster.layout.length + 1)
-}
-
-fn Rehearsal.record(edit self, event: Event) {
-  claim adds_no_ending(old @happenings, @happenings)
-  claim keeps_notes(old @happenings, @happenings)
-
-  if @lookout.spot(event) is some(incident) { @note(:incident(incident)) }
-  match event {
-    :stored(:reader(_), node, position, value) => @note_repair(node, position, value)
-    :tried(writer, :won(receipt)) => @note(:won(writer, receipt.position))
-    else => {}
-  }
-}
-
-// A read ends by waiting or finishing, so a repair that was noted last is this reader's.
-fn Rehearsal.note_repair(edit self, node: NodeId, position: Position, value: Value) {
-  if edit @happenings.last() is some((_, :repaired(at, _, nodes))) and at == position {
-    nodes.push(node)
-  } else {
-    @note(:repaired(position, value.writer(), [node]))
-  }
-}
-
-fn Rehearsal.note(edit self, take happening: Happening) {
-  @happenings.push((@line_number, happening))
+  100 + (@notebook.lookout.first_fresh + 2) * (@cluster.layout.length + 1)
 }
 
 // Only this machine has moved, and it has waited only for another that was out.
@@ -349,30 +314,11 @@ spec fn is_turn_of(before: Rehearsal, after: Rehearsal, machine: Address) -> Boo
   moves_only(before.cluster, after.cluster, machine)
     and adds_only_own_lines(before.cluster, after.cluster, machine)
     and spares(before.cluster, after.cluster, before.down)
-    and keeps_notes(before.happenings, after.happenings)
-    and every at in before.happenings.size..after.happenings.size {
-      if after.happenings[at].1 is :waits(_, other) {
+    and keeps_notes(before.notebook, after.notebook)
+    and every at in before.notebook.happenings.size..after.notebook.happenings.size {
+      if after.notebook.happenings[at].1 is :waits(_, other) {
         is_out(before.cluster, before.down, other)
           and not (machine is :counter and other is :counter)
       }
     }
-}
-
-// All that was noted is still there as it was, except that a repair may have grown.
-spec fn keeps_notes(before: [(Size, Happening)], after: [(Size, Happening)]) -> Bool {
-  every at, row in before {
-    at < after.size
-      and if row.1 is :repaired(_, _, _) {
-        after[at].1 is :repaired(_, _, _)
-      } else {
-        after[at] == row
-      }
-  }
-}
-
-// No wait or finished read has been noted.
-spec fn adds_no_ending(before: [(Size, Happening)], after: [(Size, Happening)]) -> Bool {
-  every at, (_, happening) in after {
-    if happening is :waits(_, _) | :finished(_) { at < before.size and before[at].1 == happening }
-  }
 }

@@ -1,6 +1,7 @@
 import bytes
 import ./network { Blocker }
 import ./report
+import ./transcript { Happening }
 
 const layout = Layout { chains: 3, length: 3 }
 
@@ -18,7 +19,7 @@ pub fn rehearse(script: Str, chains: Layout = layout) -> Transcript {
 // Appends this text without parsing it, and reads it back.
 pub fn rehearse_with_text(text: Str) -> Transcript {
   var rehearsal = Rehearsal.new(layout)
-  rehearsal.line_number += 1
+  rehearsal.notebook.next_line()
   rehearsal.take_step(:append("ann", "api", text, none))
   rehearsal.take_line("read")
   rehearsal.into_transcript()
@@ -131,7 +132,7 @@ test "a step that doesn't fit is refused" {
   )
   var rehearsal = Rehearsal.new(layout)
   expect rehearsal.take_lines(script) fails Mistake { message }
-  expect rehearsal.line_number == script.count(";") + 1
+  expect rehearsal.line_number() == script.count(";") + 1
 }
 
 // The machines keep rule 6, so this has to break it for them.
@@ -161,7 +162,7 @@ fn repeated(steps: Str, count: Size) -> Text {
 // What a rehearsal holds has to be in proportion to its script and its report, which has the log.
 fn expect_little_memory(take rehearsal: Rehearsal) {
   held = bytes.memory_size(rehearsal) else panic("a rehearsal can be measured")
-  steps = rehearsal.line_number
+  steps = rehearsal.line_number()
   rows = report.scripted_run(rehearsal.into_transcript()).count("\n")
   expect held <= 4000 + 600 * (steps + rows)
 }
