@@ -1,5 +1,7 @@
 import bytes
+import ./log { Line, Position }
 import ./network { Blocker }
+import ./reads { Findings }
 import ./report
 import ./transcript { Happening }
 
@@ -19,7 +21,7 @@ pub fn rehearse(script: Str, chains: Layout = layout) -> Transcript {
 // Appends this text without parsing it, and reads it back.
 pub fn rehearse_with_text(text: Str) -> Transcript {
   var rehearsal = Rehearsal.new(layout)
-  rehearsal.notebook.next_line()
+  rehearsal.driver.next_line()
   rehearsal.take_step(:append("ann", "api", text, none))
   rehearsal.take_line("read")
   rehearsal.into_transcript()
@@ -135,10 +137,8 @@ test "a step that doesn't fit is refused" {
   expect rehearsal.line_number() == script.count(";") + 1
 }
 
-// The machines keep rule 6, so this has to break it for them.
 pub fn rehearse_with_heads_that_refuse(script: Str) -> Transcript {
-  var rehearsal = Rehearsal.new(layout)
-  cluster.seal_for_good(edit rehearsal.cluster)
+  var rehearsal = Rehearsal { driver: driver.sealed_for_good(layout) }
   rehearsal.take_lines(script)
   rehearsal.into_transcript()
 }
