@@ -1,10 +1,10 @@
 import ./log { Entry }
 import ./reader { Reader }
 import ./reads { Findings }
+import ./rehearsal
 import ./samples { Scenario }
 import ./settings { Settings }
 import ./simulator
-import ./rehearsal
 
 test "no run breaks a rule" (scenario: Scenario) {
   expect violations(simulator.run(scenario.settings())) == []

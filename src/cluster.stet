@@ -1,22 +1,24 @@
 // All the machines, and the packets between them. Its methods are the steps that can happen, and
 // the caller chooses their order. A dead machine is one that takes no more steps.
 // Every step keeps the claims below, and guarantees.stet says what follows from them.
-import ./agreement { chains_agree, held, keeps_all, packet_agrees, reader_agrees, writer_agrees }
 import ./counter { Counter }
-import ./handover { confirms, is_unaware, line_at_head, offered_writer }
-import ./links {
+import ./log { Layout, Line, NodeId, Position, Service, Ticket, Value }
+import ./messages { Address, Message, Packet }
+import ./reader { Reader }
+import ./storage { Node }
+import ./writer { Outcome, Writer }
+import ./terms/agreement {
+  chains_agree, held, keeps_all, packet_agrees, reader_agrees, writer_agrees,
+}
+import ./terms/line_order { has_line, has_only, numbers_rise, packet_keeps_order, positions_rise }
+import ./terms/no_duplicates { heads_hold_latest_tries, packet_adds_no_twin }
+import ./terms/no_rereading { never_turns_back }
+import ./terms/safe_handover { confirms, is_unaware, line_at_head, offered_writer }
+import ./terms/sound_links {
   Grant, heads_hold_grants, is_remembered, links_skip_nothing, packet_keeps_links, seals_are_real,
   writer_has_grant,
 }
-import ./log { Layout, Line, NodeId, Position, Service, Ticket, Value }
-import ./messages { Address, Message, Packet }
-import ./once { heads_hold_latest_tries, packet_adds_no_twin }
-import ./order { has_line, has_only, numbers_rise, packet_keeps_order, positions_rise }
-import ./reader { Reader }
-import ./record { gained, gave_up, is_true_loss }
-import ./rounds { never_turns_back }
-import ./storage { Node }
-import ./writer { Outcome, Writer }
+import ./terms/true_record { gained, gave_up, is_true_loss }
 
 pub type Cluster {
   pub readonly layout: Layout,
@@ -229,7 +231,7 @@ fn Cluster.deliver_to_node(edit self, id: NodeId, packet: Packet) -> Event? {
   spec before = @nodes
   answer = @nodes[id].answer(packet.message)
   proof agreement.agreement_lasts(@layout, before, @nodes)
-  prove once.keeps_seals(before, @nodes)
+  prove no_duplicates.keeps_seals(before, @nodes)
   reply = try answer
   @in_flight.push(packet.reply(reply))
   if reply is :holds(position, value) and @nodes[id].slots.size > had {

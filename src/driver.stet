@@ -1,20 +1,20 @@
 // Drives a cluster for a script. It lets one machine run by itself, until that has done what was
 // asked or has to wait. A paused, waiting or dead machine is one that gets no ticks.
-import ./catch_up { has_caught_up, is_under_way }
 import ./cluster { Cluster }
 import ./guarantees
-import ./handover { changes_hands, writers_know }
 import ./log { Layout, Line, NodeId, Position, Service }
 import ./messages { Address }
 import ./names { Names }
 import ./network
 import ./notebook { Notebook, adds_no_ending, keeps_notes }
 import ./reads { Findings, is_complete }
-import ./steps {
+import ./transcript { Actor, Transcript }
+import ./terms/caught_up { has_caught_up, is_under_way }
+import ./terms/fair_steps {
   finds_everything, is_fair, is_turn_of, moves_no_writer, notes_no_findings,
   notes_no_wait_for_counter,
 }
-import ./transcript { Actor, Transcript }
+import ./terms/safe_handover { changes_hands, writers_know }
 
 pub type Driver {
   pub readonly cluster: Cluster,

@@ -1,13 +1,13 @@
 // The rules of NOTES.md, as they follow from a Cluster's claims. So they hold after any steps in
 // any order: whatever is lost, repeated or late, whoever dies, and however often the counter
 // restarts.
-import ./agreement { held, keeps_all }
-import ./catch_up { has_caught_up }
 import ./cluster { Cluster }
-import ./handover { line_at_head }
 import ./log { Line, NodeId, Position, Service }
 import ./reader { has_no_repeats }
 import ./writer { Receipt }
+import ./terms/agreement { held, keeps_all }
+import ./terms/caught_up { has_caught_up }
+import ./terms/safe_handover { line_at_head }
 
 // A Cluster claims this of each step, and by `steps_add_up` it's true of any run of steps.
 pub spec fn leads_to(earlier: Cluster, later: Cluster) -> Bool {

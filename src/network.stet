@@ -1,11 +1,13 @@
 // The network that scripts run on. It's perfect, except that a storage node may be down.
-import ./agreement { keeps_all }
-import ./catch_up { is_catching_up, is_under_way, will_catch_up }
 import ./cluster { Cluster, Event }
-import ./handover { adds_only_own_lines, confirms, is_unaware, offered_writer, writers_know }
-import ./isolation { is_out, moves_only, spares }
 import ./log { NodeId }
 import ./messages { Address, Packet }
+import ./terms/agreement { keeps_all }
+import ./terms/caught_up { is_catching_up, is_under_way, will_catch_up }
+import ./terms/isolation { is_out, moves_only, spares }
+import ./terms/safe_handover {
+  adds_only_own_lines, confirms, is_unaware, offered_writer, writers_know,
+}
 
 // What a machine may have to wait for.
 pub type Blocker = counter | node(NodeId)

@@ -1,10 +1,10 @@
 // What a script keeps of its reads. Any number of them may pass over the whole log, so a reader
 // isn't kept beyond its step.
-import ./agreement { Nodes, reaches }
 import ./cluster { Cluster }
-import ./handover { line_at_head }
 import ./log { Layout, Line, Position, Service }
 import ./reader { Sighting }
+import ./terms/agreement { Nodes, reaches }
+import ./terms/safe_handover { line_at_head }
 
 // What a read that finished has to show. Readers are numbered from 0, in the script's order.
 pub data Findings {

@@ -1,13 +1,13 @@
 // Follows a script. It checks that each step fits what came before, and has the driver take it.
 import ./driver { Driver }
-import ./handover { changes_hands }
 import ./log { Layout, NodeId }
 import ./roster { Roster }
 import ./script { Mistake, Step }
-import ./steps {
+import ./transcript { Transcript }
+import ./terms/fair_steps {
   finds_everything, is_fair, keeps_fates, moves_only_its_own, stores_no_dead_line, tracks_outages,
 }
-import ./transcript { Transcript }
+import ./terms/safe_handover { changes_hands }
 
 pub type Rehearsal { driver: Driver, roster: Roster = Roster.new() }
   // The roster's ids are the cluster's, so each writer has a name of its own.

@@ -1,8 +1,8 @@
 import ./history { Repair }
 import ./log { Value }
+import ./rehearsal
 import ./samples { Scenario, entry }
 import ./simulator
-import ./rehearsal
 
 // No two numbers in a case are equal, so none can stand in for another.
 test describe {

@@ -9,9 +9,9 @@ import ./incidents { Incident, Lookout }
 import ./log { Layout, Line, NodeId, Position }
 import ./messages { Address }
 import ./reader { Reader }
-import ./record { gained, gave_up, is_true_loss }
 import ./settings { Percent, Settings }
 import ./workload { Source }
+import ./terms/true_record { gained, gave_up, is_true_loss }
 
 const max_downtime_ticks = 4
 

@@ -1,15 +1,15 @@
 // The terms in which driver.stet and rehearsal.stet claim what a script's step may do. Each
 // compares the state before the step with the state after it.
-import ./cluster { Cluster }
-import ./driver { Driver }
-import ./handover { adds_only_own_lines, line_at_head }
+import ../cluster { Cluster }
+import ../driver { Driver }
+import ../log { NodeId, Position, Service }
+import ../messages { Address }
+import ../notebook { Notebook, keeps_notes }
+import ../reads { is_complete }
+import ../roster { Roster }
+import ../script { Step }
 import ./isolation { is_out, keeps_sealing, moves_only, spares }
-import ./log { NodeId, Position, Service }
-import ./messages { Address }
-import ./notebook { Notebook, keeps_notes }
-import ./reads { is_complete }
-import ./roster { Roster }
-import ./script { Step }
+import ./safe_handover { adds_only_own_lines, line_at_head }
 
 // What every step keeps to. A down node gains nothing (rule 8), what earlier reads saw and found
 // stays as it was (rules 1 and 8), and nobody waits without cause (rule 6).

@@ -1,8 +1,8 @@
-// The terms in which network.stet and rehearsal.stet claim that a step moves only one machine.
-import ./cluster { Cluster }
-import ./log { NodeId }
-import ./messages { Address }
-import ./network { Blocker }
+// The terms in which network.stet and driver.stet claim that a step moves only one machine.
+import ../cluster { Cluster }
+import ../log { NodeId }
+import ../messages { Address }
+import ../network { Blocker }
 
 // No writer or reader but this machine has changed. The counter may have handed out positions, but
 // unless it's this machine, it hasn't restarted or got on with its sealing.

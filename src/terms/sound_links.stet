@@ -1,12 +1,12 @@
 // The terms in which cluster.stet claims that no link skips a line of its service. Within an epoch
 // that's the counter's bookkeeping. Across a restart it's the seals: by the time that the counter
 // serves again, each older ticket has either been used, before its first position, or is void.
+import ../counter { Counter }
+import ../log { Epoch, Layout, NodeId, Position, Service, Ticket, Value, is_at_or_before }
+import ../messages { Packet }
+import ../writer { Writer }
 import ./agreement { Nodes }
-import ./counter { Counter }
-import ./log { Epoch, Layout, NodeId, Position, Service, Ticket, Value, is_at_or_before }
-import ./messages { Packet }
-import ./once { is_closed }
-import ./writer { Writer }
+import ./no_duplicates { is_closed }
 
 // A ticket that the counter has handed out.
 pub data Grant { service: Service, ticket: Ticket }
@@ -32,7 +32,7 @@ pub spec fn links_skip_nothing(layout: Layout, nodes: Nodes, grants: [Grant]) ->
 
 // From `end` on, this node will never hold an entry from before `epoch`.
 pub spec fn is_sealed(nodes: Nodes, id: NodeId, epoch: Epoch, end: Position) -> Bool {
-  once.epoch_of(nodes, id) >= epoch and every position: Position {
+  no_duplicates.epoch_of(nodes, id) >= epoch and every position: Position {
     if position >= end and agreement.held(nodes, id, position) is some(:entry(entry)) {
       entry.epoch >= epoch
     }

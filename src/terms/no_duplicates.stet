@@ -1,9 +1,9 @@
 // The terms in which cluster.stet claims that no line is stored twice. The idea is that of all the
 // entries that a writer has sent for a line, only its latest can be at a head, now or ever.
+import ../log { Entry, Epoch, Layout, NodeId, Position, Value }
+import ../messages { Packet }
+import ../writer { Writer }
 import ./agreement { Nodes, held }
-import ./log { Entry, Epoch, Layout, NodeId, Position, Value }
-import ./messages { Packet }
-import ./writer { Writer }
 
 pub spec fn epoch_of(nodes: Nodes, id: NodeId) -> Int {
   if nodes.get(id) is some(node) { node.epoch } else { 0 }

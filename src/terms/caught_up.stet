@@ -1,10 +1,10 @@
-// The terms in which network.stet and rehearsal.stet claim that a script's read gets to the end of
+// The terms in which network.stet and driver.stet claim that a script's read gets to the end of
 // the log. The idea is that the counter stands still meanwhile, so its one answer stays true.
-import ./cluster { Cluster }
-import ./counter { Counter }
-import ./log { is_at_or_before }
-import ./messages { Packet }
-import ./reader { Reader }
+import ../cluster { Cluster }
+import ../counter { Counter }
+import ../log { is_at_or_before }
+import ../messages { Packet }
+import ../reader { Reader }
 
 // The reader has covered every position that the counter says could hold one of its lines.
 pub spec fn has_caught_up(counter: Counter, reader: Reader) -> Bool {

@@ -1,7 +1,7 @@
 // The terms in which cluster.stet claims that no reader reads a position twice. The idea is that a
 // round starts where the last one ended, and only moves one way, since every link leads back.
-import ./log { Position }
-import ./reader { Reader, has_no_repeats }
+import ../log { Position }
+import ../reader { Reader, has_no_repeats }
 
 // The reader has left this position behind, in an earlier round or in this one.
 spec fn has_passed(reader: Reader, position: Position) -> Bool {

@@ -1,9 +1,9 @@
 // The terms in which cluster.stet claims that a writer's lines keep their text and their order.
 // The idea for the order is that a writer only takes a ticket that answers its latest request, so
 // the counter handed it out after the writer's earlier lines were stored.
-import ./log { Line, Position }
-import ./messages { Packet }
-import ./writer { Receipt, Writer }
+import ../log { Line, Position }
+import ../messages { Packet }
+import ../writer { Receipt, Writer }
 
 // The writer has a receipt for this very line, or is working on it.
 pub spec fn has_line(writer: Writer, line: Line) -> Bool {

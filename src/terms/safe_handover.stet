@@ -1,11 +1,11 @@
-// The terms in which network.stet and rehearsal.stet claim that a handover neither repeats nor
+// The terms in which network.stet and driver.stet claim that a handover neither repeats nor
 // loses its line. The idea is that a script's network loses no answer. So between steps, a writer
 // knows whether its line is at a head, and only that writer could put it there.
+import ../cluster { Cluster }
+import ../log { Line, Position }
+import ../messages { Address, Packet }
+import ../writer { Writer }
 import ./agreement { held }
-import ./cluster { Cluster }
-import ./log { Line, Position }
-import ./messages { Address, Packet }
-import ./writer { Writer }
 
 pub spec fn line_at_head(cluster: Cluster, position: Position) -> Line? {
   :entry(entry) = try held(cluster.nodes, cluster.layout.head(position), position) else return none

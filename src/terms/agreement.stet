@@ -1,11 +1,11 @@
 // The terms in which cluster.stet claims that everyone agrees on each position. They assume nothing
 // of the counter, which could hand out any position any number of times.
-import ./chain_write { ChainWrite }
-import ./log { Layout, NodeId, Position, Value }
-import ./messages { Packet }
-import ./reader { Reader }
-import ./storage { Node }
-import ./writer { Receipt, Writer }
+import ../chain_write { ChainWrite }
+import ../log { Layout, NodeId, Position, Value }
+import ../messages { Packet }
+import ../reader { Reader }
+import ../storage { Node }
+import ../writer { Receipt, Writer }
 
 pub type Nodes = Map<NodeId, Node>
 
