@@ -7,17 +7,16 @@ import ./messages { Address, Message, Packet }
 import ./reader { Reader }
 import ./storage { Node }
 import ./writer { Outcome, Writer }
-import ./terms/agreement {
-  chains_agree, held, keeps_all, packet_agrees, reader_agrees, writer_agrees,
-}
+import ./terms/agreement { chains_agree, packet_agrees, reader_agrees, writer_agrees }
 import ./terms/line_order { has_line, has_only, numbers_rise, packet_keeps_order, positions_rise }
 import ./terms/no_duplicates { heads_hold_latest_tries, packet_adds_no_twin }
 import ./terms/no_rereading { never_turns_back }
-import ./terms/safe_handover { confirms, is_unaware, line_at_head, offered_writer }
+import ./terms/safe_handover { confirms, is_unaware, offered_writer }
 import ./terms/sound_links {
   Grant, heads_hold_grants, is_remembered, links_skip_nothing, packet_keeps_links, seals_are_real,
   writer_has_grant,
 }
+import ./terms/stored { held, keeps_all, line_at_head }
 import ./terms/true_record { gained, gave_up, is_true_loss }
 
 pub type Cluster {

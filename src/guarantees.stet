@@ -5,9 +5,8 @@ import ./cluster { Cluster }
 import ./log { Line, NodeId, Position, Service }
 import ./reader { has_no_repeats }
 import ./writer { Receipt }
-import ./terms/agreement { held, keeps_all }
 import ./terms/caught_up { has_caught_up }
-import ./terms/safe_handover { line_at_head }
+import ./terms/stored { held, keeps_all, line_at_head }
 
 // A Cluster claims this of each step, and by `steps_add_up` it's true of any run of steps.
 pub spec fn leads_to(earlier: Cluster, later: Cluster) -> Bool {
@@ -72,10 +71,10 @@ pub proof fn receipts_are_true(cluster: Cluster, writer: Size, reader: Size) {
 
 // Rule 4. No line is stored at two positions.
 pub proof fn no_line_twice(cluster: Cluster, one: Position, other: Position) {
-  claim if held(cluster.nodes, cluster.layout.head(one), one) is some(:entry(first))
-      and held(cluster.nodes, cluster.layout.head(other), other) is some(:entry(second))
-      and first.line.writer == second.line.writer
-      and first.line.number == second.line.number {
+  claim if line_at_head(cluster, one) is some(first)
+      and line_at_head(cluster, other) is some(second)
+      and first.writer == second.writer
+      and first.number == second.number {
     one == other
   }
 }
@@ -84,10 +83,10 @@ pub proof fn no_line_twice(cluster: Cluster, one: Position, other: Position) {
 pub proof fn links_skip_no_line(cluster: Cluster, earlier: Position, later: Position) {
   require earlier < later
 
-  claim if held(cluster.nodes, cluster.layout.head(earlier), earlier) is some(:entry(first))
-      and held(cluster.nodes, cluster.layout.head(later), later) is some(:entry(second))
-      and first.line.service == second.line.service {
-    second.link is some(target) and earlier <= target
+  claim if line_at_head(cluster, earlier) is some(line)
+      and held(cluster.nodes, cluster.layout.head(later), later) is some(:entry(entry))
+      and line.service == entry.line.service {
+    entry.link is some(target) and earlier <= target
   }
 }
 
@@ -102,8 +101,8 @@ pub proof fn links_lead_back(cluster: Cluster, id: NodeId, position: Position) {
 pub proof fn counter_hides_no_line(cluster: Cluster, service: Service?, position: Position) {
   require cluster.counter.is_serving()
 
-  claim if held(cluster.nodes, cluster.layout.head(position), position) is some(:entry(entry))
-      and (service is none or service == entry.line.service) {
+  claim if line_at_head(cluster, position) is some(line)
+      and (service is none or service == line.service) {
     cluster.counter.last_position(service) is some(last) and position <= last
   }
 }
@@ -115,8 +114,7 @@ pub proof fn readers_find_their_lines(cluster: Cluster, id: Size, position: Posi
 
   spec reader = cluster.readers[id]
   claim reader.lines().has((position, line))
-    == (held(cluster.nodes, cluster.layout.head(position), position) is some(:entry(entry))
-      and entry.line == line
+    == (line_at_head(cluster, position) == line
       and (reader.service is none or reader.service == line.service))
 }
 
@@ -158,11 +156,9 @@ pub proof fn lines_keep_their_order(
 ) {
   require first < second < cluster.given.size
 
-  claim if held(cluster.nodes, cluster.layout.head(one), one) is some(:entry(earlier))
-      and held(cluster.nodes, cluster.layout.head(other), other) is some(:entry(later))
-      and earlier.line == cluster.given[first]
-      and later.line == cluster.given[second]
-      and earlier.line.writer == later.line.writer {
+  claim if line_at_head(cluster, one) == cluster.given[first]
+      and line_at_head(cluster, other) == cluster.given[second]
+      and cluster.given[first].writer == cluster.given[second].writer {
     one < other
   }
 }

@@ -2,12 +2,12 @@
 import ./cluster { Cluster, Event }
 import ./log { NodeId }
 import ./messages { Address, Packet }
-import ./terms/agreement { keeps_all }
 import ./terms/caught_up { is_catching_up, is_under_way, will_catch_up }
 import ./terms/isolation { is_out, moves_only, spares }
 import ./terms/safe_handover {
   adds_only_own_lines, confirms, is_unaware, offered_writer, writers_know,
 }
+import ./terms/stored { keeps_all }
 
 // What a machine may have to wait for.
 pub type Blocker = counter | node(NodeId)

@@ -3,8 +3,8 @@
 import ./cluster { Cluster }
 import ./log { Layout, Line, Position, Service }
 import ./reader { Sighting }
-import ./terms/agreement { Nodes, reaches }
-import ./terms/safe_handover { line_at_head }
+import ./terms/agreement { reaches }
+import ./terms/stored { Nodes, line_at_head }
 
 // What a read that finished has to show. Readers are numbered from 0, in the script's order.
 pub data Findings {

@@ -4,24 +4,8 @@ import ../chain_write { ChainWrite }
 import ../log { Layout, NodeId, Position, Value }
 import ../messages { Packet }
 import ../reader { Reader }
-import ../storage { Node }
 import ../writer { Receipt, Writer }
-
-pub type Nodes = Map<NodeId, Node>
-
-pub spec fn held(nodes: Nodes, id: NodeId, position: Position) -> Value? {
-  node = try nodes.get(id)
-  node.slots.get(position)
-}
-
-// Nothing that was stored has changed or gone.
-pub spec fn keeps_all(before: Nodes, after: Nodes) -> Bool {
-  every id: NodeId {
-    every position: Position {
-      if held(before, id, position) is some(value) { held(after, id, position) == value }
-    }
-  }
-}
+import ./stored { Nodes, held, keeps_all }
 
 // The first `count` nodes of the position's chain all hold this value there.
 pub spec fn reaches(

@@ -9,7 +9,8 @@ import ../reads { is_complete }
 import ../roster { Roster }
 import ../script { Step }
 import ./isolation { is_out, keeps_sealing, moves_only, spares }
-import ./safe_handover { adds_only_own_lines, line_at_head }
+import ./safe_handover { adds_only_own_lines }
+import ./stored { line_at_head }
 
 // What every step keeps to. A down node gains nothing (rule 8), what earlier reads saw and found
 // stays as it was (rules 1 and 8), and nobody waits without cause (rule 6).

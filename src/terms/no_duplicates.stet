@@ -3,7 +3,7 @@
 import ../log { Entry, Epoch, Layout, NodeId, Position, Value }
 import ../messages { Packet }
 import ../writer { Writer }
-import ./agreement { Nodes, held }
+import ./stored { Nodes, held }
 
 pub spec fn epoch_of(nodes: Nodes, id: NodeId) -> Int {
   if nodes.get(id) is some(node) { node.epoch } else { 0 }

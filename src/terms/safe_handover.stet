@@ -5,12 +5,7 @@ import ../cluster { Cluster }
 import ../log { Line, Position }
 import ../messages { Address, Packet }
 import ../writer { Writer }
-import ./agreement { held }
-
-pub spec fn line_at_head(cluster: Cluster, position: Position) -> Line? {
-  :entry(entry) = try held(cluster.nodes, cluster.layout.head(position), position) else return none
-  entry.line
-}
+import ./stored { held, line_at_head }
 
 // If a head had the line, no writer was given anything. Otherwise the taker was given one line,
 // with the same service and text.

@@ -5,8 +5,8 @@ import ../counter { Counter }
 import ../log { Epoch, Layout, NodeId, Position, Service, Ticket, Value, is_at_or_before }
 import ../messages { Packet }
 import ../writer { Writer }
-import ./agreement { Nodes }
-import ./no_duplicates { is_closed }
+import ./no_duplicates { epoch_of, is_closed }
+import ./stored { Nodes, held }
 
 // A ticket that the counter has handed out.
 pub data Grant { service: Service, ticket: Ticket }
@@ -32,10 +32,8 @@ pub spec fn links_skip_nothing(layout: Layout, nodes: Nodes, grants: [Grant]) ->
 
 // From `end` on, this node will never hold an entry from before `epoch`.
 pub spec fn is_sealed(nodes: Nodes, id: NodeId, epoch: Epoch, end: Position) -> Bool {
-  no_duplicates.epoch_of(nodes, id) >= epoch and every position: Position {
-    if position >= end and agreement.held(nodes, id, position) is some(:entry(entry)) {
-      entry.epoch >= epoch
-    }
+  epoch_of(nodes, id) >= epoch and every position: Position {
+    if position >= end and held(nodes, id, position) is some(:entry(entry)) { entry.epoch >= epoch }
   }
 }
 
@@ -66,7 +64,7 @@ pub spec fn is_granted(grants: [Grant], position: Position, value: Value) -> Boo
 
 pub spec fn heads_hold_grants(layout: Layout, nodes: Nodes, grants: [Grant]) -> Bool {
   every position: Position {
-    if agreement.held(nodes, layout.head(position), position) is some(value) {
+    if held(nodes, layout.head(position), position) is some(value) {
       is_granted(grants, position, value)
     }
   }

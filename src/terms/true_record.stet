@@ -1,8 +1,8 @@
 // The terms in which cluster.stet and simulator.stet claim that the record of a run is true.
 import ../log { Layout, NodeId, Position, Value }
 import ../writer { Loss, Writer }
-import ./agreement { Nodes, held }
 import ./no_duplicates { is_closed }
+import ./stored { Nodes, held }
 
 // What the node now holds at this position, if it held nothing there before.
 pub spec fn gained(before: Nodes, after: Nodes, id: NodeId, position: Position) -> Value? {
