@@ -79,52 +79,52 @@ pub proof fn no_line_twice(cluster: Cluster, one: Position, other: Position) {
   }
 }
 
-// Rule 5. No entry's link skips an earlier line of its service, however late that line arrives.
-pub proof fn links_skip_no_line(cluster: Cluster, earlier: Position, later: Position) {
-  require earlier < later
-
-  claim if line_at_head(cluster, earlier) is some(line)
-      and held(cluster.nodes, cluster.layout.head(later), later) is some(:entry(entry))
-      and line.service == entry.line.service {
-    entry.link is some(target) and earlier <= target
-  }
-}
-
-// Rule 5. Every link leads to an earlier position, so that following them comes to an end.
-pub proof fn links_lead_back(cluster: Cluster, id: NodeId, position: Position) {
-  claim if held(cluster.nodes, id, position) is some(:entry(entry)) and entry.link is some(target) {
-    target < position
-  }
-}
-
-// Rule 5. The counter never tells a reader to stop short of a line that it's after.
-pub proof fn counter_hides_no_line(cluster: Cluster, service: Service?, position: Position) {
-  require cluster.counter.is_serving()
-
-  claim if line_at_head(cluster, position) is some(line)
-      and (service is none or service == line.service) {
-    cluster.counter.last_position(service) is some(last) and position <= last
-  }
-}
-
-// Rule 5. As far as a reader has got, it has found its service's lines and no others. That includes
-// a line that's only at the head. A reader with no service has found every line.
-pub proof fn readers_find_their_lines(cluster: Cluster, id: Size, position: Position, line: Line) {
-  require id < cluster.readers.size, position < cluster.readers[id].covered
+// Rule 5. A read that has caught up lists exactly the lines at the heads that it's after.
+pub proof fn finished_reads_are_exact(cluster: Cluster, id: Size) {
+  require id < cluster.readers.size, has_caught_up(cluster.counter, cluster.readers[id])
 
   spec reader = cluster.readers[id]
-  claim reader.lines().has((position, line))
-    == (line_at_head(cluster, position) == line
-      and (reader.service is none or reader.service == line.service))
+  claim every position: Position {
+    every line: Line {
+      reader.lines().has((position, line))
+        == (line_at_head(cluster, position) == line
+          and (reader.service is none or reader.service == line.service))
+    }
+  } by {
+    counter_hides_no_line(cluster, reader.service, position)
+    if position < reader.covered { readers_find_their_lines(cluster, id, position, line) }
+  }
 }
 
-// Rule 5. A reader reads no position twice, and lists each of its lines once, in the log's order.
-pub proof fn readers_repeat_nothing(cluster: Cluster, id: Size) {
-  require id < cluster.readers.size
+// Rule 5, after a handover. A later read that's after the line finds it, whichever way it went.
+pub proof fn handed_over_lines_are_found(earlier: Cluster, later: Cluster, id: Size, line: Line) {
+  require leads_to(earlier, later)
+  require id < later.readers.size, has_caught_up(later.counter, later.readers[id])
+  require later.readers[id].service is none or later.readers[id].service == line.service
 
-  spec reader = cluster.readers[id]
-  claim has_no_repeats(reader.seen)
-  claim every at in 1..reader.lines().size { reader.lines()[at - 1].0 < reader.lines()[at].0 }
+  // A head had it, so it wasn't sent again.
+  spec found = later.readers[id].lines()
+  claim every position: Position {
+    if line_at_head(earlier, position) == line { found.has((position, line)) }
+  }
+
+  // Or it was given to another writer, which has since been idle.
+  spec is_finished = earlier.given.has(line)
+    and earlier.writers.get(line.writer) is some(writer)
+    and writer.stage is :idle
+  claim if is_finished {
+    any position: Position { found.has((position, line)) }
+  }
+
+  finished_reads_are_exact(later, id)
+
+  // An idle writer's lines are all at their heads, so the second case follows from the first.
+  if is_finished {
+    no_line_is_dropped(earlier, line, 0)
+    position = earlier.writers[line.writer].receipts[line.number].position
+    prove line_at_head(later, position) == line
+    prove found.has((position, line))
+  }
 }
 
 // Rule 7. A node holds only lines that a writer was given, with the same service and text.
@@ -163,66 +163,53 @@ pub proof fn lines_keep_their_order(
   }
 }
 
-// Rule 5. A read that has caught up has found each of its lines that a head held earlier, as it
-// does one that a handover didn't send again.
-pub proof fn later_reads_find_stored_lines(
-  earlier: Cluster,
-  later: Cluster,
-  id: Size,
-  position: Position,
-  line: Line,
-) {
-  require leads_to(earlier, later), line_at_head(earlier, position) == line
-  require id < later.readers.size, has_caught_up(later.counter, later.readers[id])
+// The rest are steps toward rule 5, or say more about how a read goes. They hold of any reader,
+// however far it has got.
 
-  spec reader = later.readers[id]
-  claim if reader.service is none or reader.service == line.service {
-    reader.lines().has((position, line))
-  }
+// No entry's link skips an earlier line of its service, however late that line arrives.
+pub proof fn links_skip_no_line(cluster: Cluster, earlier: Position, later: Position) {
+  require earlier < later
 
-  if reader.service is none or reader.service == line.service {
-    counter_hides_no_line(later, reader.service, position)
-    readers_find_their_lines(later, id, position, line)
+  claim if line_at_head(cluster, earlier) is some(line)
+      and held(cluster.nodes, cluster.layout.head(later), later) is some(:entry(entry))
+      and line.service == entry.line.service {
+    entry.link is some(target) and earlier <= target
   }
 }
 
-// Rule 5. It has also found each of its lines that was given to a writer that has since been
-// idle, as it does one that a handover sent again.
-pub proof fn later_reads_find_finished_lines(
-  earlier: Cluster,
-  later: Cluster,
-  id: Size,
-  line: Line,
-) {
-  require leads_to(earlier, later), earlier.given.has(line)
-  require earlier.writers.get(line.writer) is some(writer) and writer.stage is :idle
-  require id < later.readers.size, has_caught_up(later.counter, later.readers[id])
-
-  spec reader = later.readers[id]
-  claim if reader.service is none or reader.service == line.service {
-    any position: Position { reader.lines().has((position, line)) }
+// Every link leads to an earlier position, so that following them comes to an end.
+pub proof fn links_lead_back(cluster: Cluster, id: NodeId, position: Position) {
+  claim if held(cluster.nodes, id, position) is some(:entry(entry)) and entry.link is some(target) {
+    target < position
   }
-
-  // An idle writer's lines are all at their heads, so this is the case above.
-  no_line_is_dropped(earlier, line, 0)
-  position = earlier.writers[line.writer].receipts[line.number].position
-  later_reads_find_stored_lines(earlier, later, id, position, line)
 }
 
-// Rule 5. A read that has caught up lists exactly the lines at the heads that it's after.
-pub proof fn finished_reads_are_exact(cluster: Cluster, id: Size) {
-  require id < cluster.readers.size, has_caught_up(cluster.counter, cluster.readers[id])
+// The counter never tells a reader to stop short of a line that it's after.
+pub proof fn counter_hides_no_line(cluster: Cluster, service: Service?, position: Position) {
+  require cluster.counter.is_serving()
+
+  claim if line_at_head(cluster, position) is some(line)
+      and (service is none or service == line.service) {
+    cluster.counter.last_position(service) is some(last) and position <= last
+  }
+}
+
+// As far as a reader has got, it has found its service's lines and no others. That includes a line
+// that's only at the head. A reader with no service has found every line.
+pub proof fn readers_find_their_lines(cluster: Cluster, id: Size, position: Position, line: Line) {
+  require id < cluster.readers.size, position < cluster.readers[id].covered
 
   spec reader = cluster.readers[id]
-  claim every position: Position {
-    every line: Line {
-      reader.lines().has((position, line))
-        == (line_at_head(cluster, position) == line
-          and (reader.service is none or reader.service == line.service))
-    }
-  } by {
-    if line_at_head(cluster, position) == line {
-      later_reads_find_stored_lines(cluster, cluster, id, position, line)
-    }
-  }
+  claim reader.lines().has((position, line))
+    == (line_at_head(cluster, position) == line
+      and (reader.service is none or reader.service == line.service))
+}
+
+// A reader reads no position twice, and lists each of its lines once, in the log's order.
+pub proof fn readers_repeat_nothing(cluster: Cluster, id: Size) {
+  require id < cluster.readers.size
+
+  spec reader = cluster.readers[id]
+  claim has_no_repeats(reader.seen)
+  claim every at in 1..reader.lines().size { reader.lines()[at - 1].0 < reader.lines()[at].0 }
 }
