@@ -1,8 +1,7 @@
 import ./log { Entry }
 import ./reader { Reader }
 import ./reads { Findings }
-import ./rehearsal
-import ./samples { Scenario }
+import ./samples { Scenario, rehearse }
 import ./settings { Settings }
 import ./simulator
 
@@ -98,7 +97,7 @@ expect Violation.unfinished(1).message(:given(["ann", "bob"]))
 // Readers 0 and 1 finish when the log ends at 2, and reader 2 waits after reading 0 to 2. Position
 // 3 is only at its head, and position 4 is empty. Writers c, d and e are paused, dead and waiting.
 fn incident() -> Transcript {
-  rehearsal.rehearse(
+  rehearse(
     "append a s 0;begin b 1 t 1;read;read s;resume b;append a s 2;begin c 1 s 3;begin d 0 s 4;kill d;"
       + "down 0.1;read;append a t 5;append e s 6"
   )
@@ -129,8 +128,7 @@ test "it notices what a waiting reader misread, and a false receipt" {
 
 test "it notices a position that changed after reads had only passed over it" {
   outage = each("", "down 0.2")
-  var transcript =
-    rehearsal.rehearse("read;append a s x;begin b 1 s y;restart;{outage};read t;read t")
+  var transcript = rehearse("read;append a s x;begin b 1 s y;restart;{outage};read t;read t")
   expect script_violations(transcript) == []
   for edit held in transcript.state.copies[1] { held = :junk }
   expect script_violations(transcript) == [Violation.misread(1, 1)]
@@ -178,7 +176,7 @@ test "a pause excuses a writer only until it has won" {
 
 test "it notices a line that was appended again from a head, or was dropped, in a handover" {
   (confirmed, wrong): (Int, Position?) = each((1, none), (1, some(0)), (0, some(1)))
-  var transcript = rehearsal.rehearse("append a s x;begin a {confirmed} s x;kill a;handover a b")
+  var transcript = rehearse("append a s x;begin a {confirmed} s x;kill a;handover a b")
   expect script_violations(transcript) == []
   transcript.happenings[2] = (4, :took_over(1, 0, wrong))
   expect script_violations(transcript) == [Violation.wrong_handover(0)]
@@ -186,8 +184,3 @@ test "it notices a line that was appended again from a head, or was dropped, in 
 
 expect Violation.wrong_handover(0).message(:given(["ann", "bob"]))
   == "the line that writer ann handed over was sent twice, or was dropped"
-
-test "a step that had to be stopped breaks a rule" {
-  expect script_violations(rehearsal.rehearse_with_heads_that_refuse("append a s x"))
-    == [Violation.stuck, :unfinished(0)]
-}

@@ -49,7 +49,8 @@ fn Cluster.recover_counter(edit self) -> List<Event> {
   @deliver_all()
 }
 
-// A fault for the simulator's tests: every head will refuse every entry.
+// A fault for the tests of runs and steps that never end: every head will refuse every entry. It
+// forges the counter's packets, which only this module may do.
 pub fn seal_for_good(edit cluster: Cluster) {
   for chain in 0..cluster.layout.chains {
     head = NodeId { chain, rank: 0 }

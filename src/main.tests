@@ -1,6 +1,7 @@
 // These tests run the real main on a simulated machine, to check its options and exit statuses.
 // script_reports.tests and script_text.tests run it on whole scripts.
 import server/scenarios { CommandResult, run_command, start_command, write_file }
+import ./samples
 
 const seed_2: [u8] = embed "../test/seed-2.out"
 const seed_24: [u8] = embed "../test/seed-24.out"
@@ -113,7 +114,7 @@ test "it exits with 1 if the run got stuck, and says where" with scenarios {
 }
 
 fn main_with_a_spoiled_script() -> u8 {
-  var transcript = rehearsal.rehearse("append ann api one") catch _ { return 2 }
+  var transcript = samples.rehearse("append ann api one") catch _ { return 2 }
   transcript.state.receipts.clear()
   print_and_audit_script(transcript)
 }

@@ -5,6 +5,7 @@ import ./audit
 import ./log { Layout }
 import ./rehearsal { Rehearsal }
 import ./report
+import ./samples { rows_of }
 
 type Few = Int where 1 <= it <= 3
 type Index = Int where 0 <= it <= 2
@@ -274,8 +275,8 @@ fn compare(chains: Few, length: Few, actions: [Action]) {
 
   transcript = rehearsal.into_transcript()
   text = report.scripted_run(transcript)
-  expect report.rows_of(text, "Steps") == model.rows
-  expect report.rows_of(text, "Log") == model.log()
+  expect rows_of(text, "Steps") == model.rows
+  expect rows_of(text, "Log") == model.log()
   expect audit.script_violations(transcript) == []
 }
 

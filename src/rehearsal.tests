@@ -1,26 +1,15 @@
 import bytes
+import ./audit
 import ./log { Line, Position }
 import ./network { Blocker }
 import ./reads { Findings }
 import ./report
+import ./samples { rehearse, take_lines, three_by_three }
 import ./transcript { Happening }
-
-const layout = Layout { chains: 3, length: 3 }
-
-fn Rehearsal.take_lines(edit self, script: Str) {
-  for line in script.split(';') { @take_line(line) }
-}
-
-// The script's lines are separated by semicolons.
-pub fn rehearse(script: Str, chains: Layout = layout) -> Transcript {
-  var rehearsal = Rehearsal.new(chains)
-  rehearsal.take_lines(script)
-  rehearsal.into_transcript()
-}
 
 // Appends this text without parsing it, and reads it back.
 pub fn rehearse_with_text(text: Str) -> Transcript {
-  var rehearsal = Rehearsal.new(layout)
+  var rehearsal = Rehearsal.new(three_by_three)
   rehearsal.driver.next_line()
   rehearsal.take_step(:append("ann", "api", text, none))
   rehearsal.take_line("read")
@@ -132,20 +121,25 @@ test "a step that doesn't fit is refused" {
     ("down 1.2;down 1.2", "node 1.2 is already down"),
     ("up 1.2", "node 1.2 is already up"),
   )
-  var rehearsal = Rehearsal.new(layout)
-  expect rehearsal.take_lines(script) fails Mistake { message }
+  var rehearsal = Rehearsal.new(three_by_three)
+  expect take_lines(edit rehearsal, script) fails Mistake { message }
   expect rehearsal.line_number() == script.count(";") + 1
 }
 
-pub fn rehearse_with_heads_that_refuse(script: Str) -> Transcript {
-  var rehearsal = Rehearsal { driver: driver.sealed_for_good(layout) }
-  rehearsal.take_lines(script)
+fn rehearse_with_heads_that_refuse(script: Str) -> Transcript {
+  var rehearsal = Rehearsal { driver: driver.sealed_for_good(three_by_three) }
+  take_lines(edit rehearsal, script)
   rehearsal.into_transcript()
 }
 
 test "a step that would never end is stopped, and is the last" {
   transcript = rehearse_with_heads_that_refuse("append a s x;read")
   expect transcript.state.is_stuck and transcript.happenings.all(((line, _)) => line == 1)
+}
+
+test "a step that had to be stopped breaks a rule" {
+  expect audit.script_violations(rehearse_with_heads_that_refuse("append a s x"))
+    == [audit.Violation.stuck, :unfinished(0)]
 }
 
 test "the longest steps aren't stopped" {
@@ -170,13 +164,14 @@ fn expect_little_memory(take rehearsal: Rehearsal) {
 test "reads that print almost nothing take almost no memory" {
   busy = repeated("append a api x", 300)
   quiet_reads = repeated("read sN", 100)
-  var rehearsal = Rehearsal.new(layout)
-  rehearsal.take_lines(
+  var rehearsal = Rehearsal.new(three_by_three)
+  take_lines(
+    edit rehearsal,
     each(
       repeated("append a sN x", 100) + busy + "restart;" + quiet_reads,
       busy + "begin z 0 api x;down 0.0;" + repeated("read", 100),
       repeated("begin bN 0 sN x;kill bN;handover bN c", 100) + quiet_reads,
-    )
+    ),
   )
   expect_little_memory(rehearsal)
 }
@@ -214,7 +209,7 @@ test "nor do any others, whatever they pass over, and whether they finish or wai
     :quiet_services => "read sN"
   }
 
-  var rehearsal = Rehearsal.new(layout)
-  rehearsal.take_lines(script + repeated(read, 60))
+  var rehearsal = Rehearsal.new(three_by_three)
+  take_lines(edit rehearsal, script + repeated(read, 60))
   expect_little_memory(rehearsal)
 }

@@ -1,7 +1,7 @@
 import ./history { Repair }
 import ./log { Value }
 import ./rehearsal
-import ./samples { Scenario, entry }
+import ./samples { Scenario, entry, rehearse, rows_of }
 import ./simulator
 
 // No two numbers in a case are equal, so none can stand in for another.
@@ -51,17 +51,6 @@ test "a stuck run's unfinished position isn't called junk, nor its line lost" {
     Confirmed lines: 2.
     The run got stuck, so the other lines are undecided.
     """)
-}
-
-// The rows below a section's header, with one space between words.
-pub fn rows_of(report: Str, title: Str) -> List<Text> {
-  for part in report.split_text("\n\n") {
-    lines = part.lines()
-    if lines.first() == title { return lines[2..].map(line => line.words().list().join(" ")) }
-  }
-
-  expect report.lines().has("{title}: none")
-  []
 }
 
 test "every write of a repair is printed once, and no other" (scenario: Scenario) {
@@ -123,7 +112,7 @@ test "each service's row counts its lines, and the positions read for them" (sce
 
 test "a script's steps and log call the writers by their names" {
   script = "begin ann 0 api a;restart;begin bob 1 db b  c;resume ann;down 2.0;append cy db d;read"
-  expect scripted_run(rehearsal.rehearse(script)) == """
+  expect scripted_run(rehearse(script)) == """
     Steps
     step  what
        1  writer ann pauses at position 0
@@ -146,7 +135,7 @@ test "a script's steps and log call the writers by their names" {
 }
 
 test "a finished read lists its lines in the log's order, though it found them backward" {
-  text = scripted_run(rehearsal.rehearse("append a s x;append a t y;append a s z\t!;read s"))
+  text = scripted_run(rehearse("append a s x;append a t y;append a s z\t!;read s"))
   expect text.lines()[5..8]
     == ["   4  found 0 s x", "   4  found 2 s z\t!", "   4  positions read: 2"]
 }
@@ -191,4 +180,4 @@ test "so is one that's alone, first or last" (first: Char, rest: List<Char>) {
   expect_printed_whole([first] + rest)
 }
 
-expect scripted_run(rehearsal.rehearse("down 0.0")) == "Steps: none\n\nLog: none\n\n"
+expect scripted_run(rehearse("down 0.0")) == "Steps: none\n\nLog: none\n\n"

@@ -1,6 +1,9 @@
-// Values that several modules' tests use.
-import ./log { Entry, Epoch, Line, Link, Value }
+// The values and helpers that several modules' tests use. Only one that needs a module's private
+// parts, to force a fault or to run main, is kept in that module's tests, and marked `pub` there.
+import ./log { Entry, Epoch, Layout, Line, Link, Value }
+import ./rehearsal { Rehearsal }
 import ./settings { Settings }
+import ./transcript { Transcript }
 
 // The first line of a writer.
 pub fn entry(writer: Size, service: Str = "api", epoch: Epoch = 0, link: Link = none) -> Value {
@@ -39,4 +42,28 @@ pub fn Scenario.settings(self) -> Settings {
     loss: @weather.loss,
     repeats: @weather.repeats,
   }
+}
+
+pub const three_by_three = Layout { chains: 3, length: 3 }
+
+// The script's lines are separated by semicolons.
+pub fn take_lines(edit rehearsal: Rehearsal, script: Str) {
+  for line in script.split(';') { rehearsal.take_line(line) }
+}
+
+pub fn rehearse(script: Str, layout: Layout = three_by_three) -> Transcript {
+  var rehearsal = Rehearsal.new(layout)
+  take_lines(edit rehearsal, script)
+  rehearsal.into_transcript()
+}
+
+// The rows below a section's header, with one space between words.
+pub fn rows_of(report: Str, title: Str) -> List<Text> {
+  for part in report.split_text("\n\n") {
+    lines = part.lines()
+    if lines.first() == title { return lines[2..].map(line => line.words().list().join(" ")) }
+  }
+
+  expect report.lines().has("{title}: none")
+  []
 }
