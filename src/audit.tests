@@ -5,6 +5,22 @@ import ./samples { Scenario, rehearse }
 import ./settings { Settings }
 import ./simulator
 
+// main.tests has the other messages.
+test Violation.message {
+  :misread(7, 30)  => "reader 7 read what isn't at position 30"
+  :invented(30)    => "nobody wrote the line at position 30"
+  :out_of_turn(30) => "the line at position 30 is a repeat, or is out of order"
+  :unfinished(7)   => "writer 7 is alive, and has a line that isn't in the log"
+}
+
+expect Violation.unfinished(1).message(:given(["ann", "bob"]))
+  == "writer bob is alive, and has a line that isn't in the log"
+
+expect Violation.wrong_handover(0).message(:given(["ann", "bob"]))
+  == "the line that writer ann handed over was sent twice, or was dropped"
+
+// The audit of a random run: its chains, its readers, its receipts and its lines.
+
 test "no run breaks a rule" (scenario: Scenario) {
   expect violations(simulator.run(scenario.settings())) == []
 }
@@ -35,11 +51,25 @@ test "it notices an entry that turned to junk" {
   expect violations(run).has(:false_receipt(2))
 }
 
-test "it notices a line that's there twice, and that readers didn't find" {
+test "it notices a service's reader that missed its lines" {
   var run = calm_run()
-  run.state.copies.push(copy run.state.copies[2])
-  expect violations(run).has(:out_of_turn(3))
-  expect violations(run).has(:wrong_lines(0))
+  run.readers.push(Reader.new(9, patience: 0, service: run.state.submitted[0].service))
+  expect violations(run) == [Violation.wrong_lines(9)]
+}
+
+test "it notices a receipt for another line's position" {
+  var run = calm_run()
+  run.state.receipts[0].position = 1
+  expect violations(run) == [Violation.false_receipt(1)]
+}
+
+test "a kill excuses only the writer that was killed" {
+  var run = calm_run()
+  _ = run.state.receipts.pop()
+  run.history.incidents.push((9, :writer_killed(1, 2, 0)))
+  expect violations(run) == [Violation.unfinished(0)]
+  run.history.incidents.push((9, :writer_killed(0, 2, 0)))
+  expect violations(run) == []
 }
 
 test "it notices a line that nobody submitted, and a live writer that never finished" {
@@ -56,43 +86,20 @@ test "it notices a line whose text or service isn't what its writer was given" {
   expect violations(run) == [Violation.invented(1)]
 }
 
+test "it notices a line that's there twice, and that readers didn't find" {
+  var run = calm_run()
+  run.state.copies.push(copy run.state.copies[2])
+  expect violations(run).has(:out_of_turn(3))
+  expect violations(run).has(:wrong_lines(0))
+}
+
 test "it notices a writer's lines out of order" {
   var run = calm_run()
   run.state.copies.swap(1, 2)
   expect violations(run).has(:out_of_turn(1))
 }
 
-test "it notices a receipt for another line's position" {
-  var run = calm_run()
-  run.state.receipts[0].position = 1
-  expect violations(run) == [Violation.false_receipt(1)]
-}
-
-test "it notices a service's reader that missed its lines" {
-  var run = calm_run()
-  run.readers.push(Reader.new(9, patience: 0, service: run.state.submitted[0].service))
-  expect violations(run) == [Violation.wrong_lines(9)]
-}
-
-test "a kill excuses only the writer that was killed" {
-  var run = calm_run()
-  _ = run.state.receipts.pop()
-  run.history.incidents.push((9, :writer_killed(1, 2, 0)))
-  expect violations(run) == [Violation.unfinished(0)]
-  run.history.incidents.push((9, :writer_killed(0, 2, 0)))
-  expect violations(run) == []
-}
-
-// main.tests has the other messages.
-test Violation.message {
-  :misread(7, 30)  => "reader 7 read what isn't at position 30"
-  :invented(30)    => "nobody wrote the line at position 30"
-  :out_of_turn(30) => "the line at position 30 is a repeat, or is out of order"
-  :unfinished(7)   => "writer 7 is alive, and has a line that isn't in the log"
-}
-
-expect Violation.unfinished(1).message(:given(["ann", "bob"]))
-  == "writer bob is alive, and has a line that isn't in the log"
+// The audit of a script: its chains, its reads, its handovers, its receipts and its lines.
 
 // Readers 0 and 1 finish when the log ends at 2, and reader 2 waits after reading 0 to 2. Position
 // 3 is only at its head, and position 4 is empty. Writers c, d and e are paused, dead and waiting.
@@ -105,7 +112,7 @@ fn incident() -> Transcript {
 
 test "what a script leaves unfinished breaks no rule" { expect script_violations(incident()) == [] }
 
-test "in a script, it notices a node that holds what the one before it doesn't" {
+test "it notices a node that holds what the one before it doesn't" {
   var transcript = incident()
   (position, rank, value) = each((3, 1, Value.junk), (4, 1, Value.junk), (4, 2, Value.junk))
   transcript.state.copies[position][rank] = value
@@ -161,19 +168,6 @@ test "it notices a read that stopped short of a line, even one that's only at a 
   expect script_violations(transcript) == [Violation.wrong_lines(2)]
 }
 
-test "it notices a half-written line that nobody gave, or that's there twice" {
-  var transcript = incident()
-  transcript.state.copies[4] = copy transcript.state.copies[3]
-  transcript.state.submitted.retain(line => line.text != "3")
-  expect script_violations(transcript) == [Violation.invented(3), :invented(4), :out_of_turn(4)]
-}
-
-test "a pause excuses a writer only until it has won" {
-  var transcript = incident()
-  transcript.state.receipts.retain(receipt => receipt.line.text != "1")
-  expect script_violations(transcript) == [Violation.unfinished(1)]
-}
-
 test "it notices a line that was appended again from a head, or was dropped, in a handover" {
   (confirmed, wrong): (Int, Position?) = each((1, none), (1, some(0)), (0, some(1)))
   var transcript = rehearse("append a s x;begin a {confirmed} s x;kill a;handover a b")
@@ -182,5 +176,15 @@ test "it notices a line that was appended again from a head, or was dropped, in 
   expect script_violations(transcript) == [Violation.wrong_handover(0)]
 }
 
-expect Violation.wrong_handover(0).message(:given(["ann", "bob"]))
-  == "the line that writer ann handed over was sent twice, or was dropped"
+test "a pause excuses a writer only until it has won" {
+  var transcript = incident()
+  transcript.state.receipts.retain(receipt => receipt.line.text != "1")
+  expect script_violations(transcript) == [Violation.unfinished(1)]
+}
+
+test "it notices a half-written line that nobody gave, or that's there twice" {
+  var transcript = incident()
+  transcript.state.copies[4] = copy transcript.state.copies[3]
+  transcript.state.submitted.retain(line => line.text != "3")
+  expect script_violations(transcript) == [Violation.invented(3), :invented(4), :out_of_turn(4)]
+}

@@ -289,7 +289,11 @@ test "any script prints what the model does, and breaks no rule" (
 }
 
 // Generated lists soon have their writers dead and their nodes down. These mostly keep going.
-test "so does a long one, with short outages" (chains: Few, length: Few, seed: Int) {
+test "a long script with short outages prints what the model does" (
+  chains: Few,
+  length: Few,
+  seed: Int,
+) {
   var rng = random.new(seed), actions = List<Action>()
   for _ in 0..150 {
     (who, topic) = (Who.all[rng.below(5)], Topic.all[rng.below(2)])
@@ -312,7 +316,11 @@ test "so does a long one, with short outages" (chains: Few, length: Few, seed: I
 }
 
 // Each writer is interrupted, and often killed. Its line goes to the next, whatever state it's in.
-test "so does one with many handovers" (chains: Few, length: Few, seed: Int) {
+test "a script with many handovers prints what the model does" (
+  chains: Few,
+  length: Few,
+  seed: Int,
+) {
   var rng = random.new(seed), actions = List<Action>()
   for index, who in Who.all {
     (chain, rank) = (rng.below(chains), rng.below(length))

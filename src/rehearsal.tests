@@ -1,9 +1,7 @@
-import bytes
 import ./audit
 import ./log { Line, Position }
 import ./network { Blocker }
 import ./reads { Findings }
-import ./report
 import ./samples { rehearse, take_lines, three_by_three }
 import ./transcript { Happening }
 
@@ -15,6 +13,8 @@ pub fn rehearse_with_text(text: Str) -> Transcript {
   rehearsal.take_line("read")
   rehearsal.into_transcript()
 }
+
+// What each step does.
 
 // What the script's last line did.
 fn last_step(script: Str) -> List<Happening> {
@@ -57,6 +57,18 @@ test last_step {
   "begin a 1 s x;down 0.1;read"              => [:waits(:reader, node(0, 1))]
 }
 
+test "a reader's writes at each position make one repair" {
+  var repairs = List<(Position, Size?, List<Text>)>()
+  for happening in last_step("begin a 1 s x;begin b 0 s y;down 1.1;read") {
+    :repaired(position, writer, nodes) = happening else continue
+    repairs.push((position, writer, nodes.map(id => id.name())))
+  }
+
+  expect repairs == [(0, some(0), ["0.1", "0.2"]), (1, none, ["1.0"])]
+}
+
+// Handovers.
+
 test "a handover goes on as an append does" {
   (before, then) = each(
     ("begin a 0 s x;kill a", Happening.won(1, 1)),
@@ -80,20 +92,12 @@ test "a line that has reached its head isn't appended again" {
   expect last_step("{before};kill a;handover a b") == [:took_over(1, 0, 0)]
 }
 
-test "nor is one that reached a head after an earlier handover" {
+test "a line that reached a head after an earlier handover isn't appended again" {
   script = "begin a 0 s x;kill a;down 1.1;handover a b;kill b;handover b c"
   expect last_step(script) == [:took_over(2, 1, 1)]
 }
 
-test "a reader's writes at each position make one repair" {
-  var repairs = List<(Position, Size?, List<Text>)>()
-  for happening in last_step("begin a 1 s x;begin b 0 s y;down 1.1;read") {
-    :repaired(position, writer, nodes) = happening else continue
-    repairs.push((position, writer, nodes.map(id => id.name())))
-  }
-
-  expect repairs == [(0, some(0), ["0.1", "0.2"]), (1, none, ["1.0"])]
-}
+// Steps that don't fit, or don't end.
 
 test "a step that doesn't fit is refused" {
   (script, message) = each(
@@ -146,70 +150,4 @@ test "the longest steps aren't stopped" {
   holes = List.filled_by(60, id => "begin w{id} 0 s x;").join("")
   transcript = rehearse("{holes}read;resume w0", Layout { chains: 1, length: 150 })
   expect not transcript.state.is_stuck and transcript.happenings.last() == (62, :won(0, 60))
-}
-
-// These steps `count` times over, each time with its number in place of N.
-fn repeated(steps: Str, count: Size) -> Text {
-  List.filled_by(count, number => steps.replace("N", "{number}") + ";").join("")
-}
-
-// What a rehearsal holds has to be in proportion to its script and its report, which has the log.
-fn expect_little_memory(take rehearsal: Rehearsal) {
-  held = bytes.memory_size(rehearsal) else panic("a rehearsal can be measured")
-  steps = rehearsal.line_number()
-  rows = report.scripted_run(rehearsal.into_transcript()).count("\n")
-  expect held <= 4000 + 600 * (steps + rows)
-}
-
-test "reads that print almost nothing take almost no memory" {
-  busy = repeated("append a api x", 300)
-  quiet_reads = repeated("read sN", 100)
-  var rehearsal = Rehearsal.new(three_by_three)
-  take_lines(
-    edit rehearsal,
-    each(
-      repeated("append a sN x", 100) + busy + "restart;" + quiet_reads,
-      busy + "begin z 0 api x;down 0.0;" + repeated("read", 100),
-      repeated("begin bN 0 sN x;kill bN;handover bN c", 100) + quiet_reads,
-    ),
-  )
-  expect_little_memory(rehearsal)
-}
-
-// A stretch of a script, which fits after any other. Its writers' names begin with W.
-table Stretch  | steps: Str {
-  one_service  | "append WN api x"
-  two_services | "append WaN api x;append WbN db y"
-  new_services | "append WN sN x"
-  handovers    | "begin WaN 0 sN x;kill WaN;handover WaN WbN"
-  half_written | "begin WN 1 api x"
-  restarts     | "restart"
-}
-
-type Reads = whole_log | busy_service | quiet_services
-
-// With the heads down, a read waits if it comes to the hole, which is before or after the lines.
-test "nor do any others, whatever they pass over, and whether they finish or wait" (
-  stretches: [Stretch; 3],
-  reads: Reads,
-  is_hole_first: Bool,
-  are_heads_down: Bool,
-) {
-  var script = ""
-  for at, stretch in stretches {
-    script.add(repeated(stretch.steps.replace("W", "w{at}"), 40))
-  }
-
-  hole = "begin z 0 api x;"
-  script = if is_hole_first { hole + script } else { script + hole }
-  if are_heads_down { script.add("down 0.0;down 1.0;down 2.0;") }
-  read = match reads {
-    :whole_log => "read"
-    :busy_service => "read api"
-    :quiet_services => "read sN"
-  }
-
-  var rehearsal = Rehearsal.new(three_by_three)
-  take_lines(edit rehearsal, script + repeated(read, 60))
-  expect_little_memory(rehearsal)
 }

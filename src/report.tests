@@ -4,6 +4,8 @@ import ./rehearsal
 import ./samples { Scenario, entry, rehearse, rows_of }
 import ./simulator
 
+// A random run's report, section by section.
+
 // No two numbers in a case are equal, so none can stand in for another.
 test describe {
   :writer_killed(7, 30, 0)     => "writer 7 is killed, with position 30 confirmed by 0 nodes"
@@ -14,6 +16,35 @@ test describe {
   :lost(7, 30, :to_junk)       => "writer 7 loses position 30 to junk"
   :lost(7, 30, :to_writer(12)) => "writer 7 loses position 30 to writer 12"
   :lost(7, 30, :to_seal)       => "writer 7 loses position 30 to the seal"
+}
+
+test "the incidents and the log are printed whole, and in order" (scenario: Scenario) {
+  run = simulator.run(scenario.settings())
+  text = whole_run(run)
+  expect rows_of(text, "Incidents")
+    == run.history.incidents.map(((tick, incident)) => "{tick} {describe(incident)}")
+
+  rows = rows_of(text, "Log")
+  expect rows.size == run.state.copies.size
+  for position, chain in run.state.copies {
+    expect rows[position]
+      == if chain[0] is some(:entry(entry)) {
+        link = entry.link.map(target => "{target}") else "-"
+        "{position} {link} {entry.line.writer} {entry.line.service} {entry.line.text}"
+      } else {
+        "{position} (junk)"
+      }
+  }
+}
+
+test "a stuck run's unfinished position isn't called junk, nor its line lost" {
+  text = whole_run(simulator.run_with_idle_readers())
+  expect rows_of(text, "Log")[3] == "3 (unfinished)"
+  expect text.contains("""
+    Positions: 3 with lines, 0 junk.
+    Confirmed lines: 2.
+    The run got stuck, so the other lines are undecided.
+    """)
 }
 
 fn repair(tick: Size, reader: Size, position: Position, rank: Size, value: Value) -> Repair {
@@ -43,16 +74,6 @@ test "readers that share a repair each get a row, with the nodes that they wrote
     """
 }
 
-test "a stuck run's unfinished position isn't called junk, nor its line lost" {
-  text = whole_run(simulator.run_with_idle_readers())
-  expect rows_of(text, "Log")[3] == "3 (unfinished)"
-  expect text.contains("""
-    Positions: 3 with lines, 0 junk.
-    Confirmed lines: 2.
-    The run got stuck, so the other lines are undecided.
-    """)
-}
-
 test "every write of a repair is printed once, and no other" (scenario: Scenario) {
   run = simulator.run(scenario.settings())
   var unprinted = copy run.history.repairs
@@ -78,25 +99,6 @@ test "every write of a repair is printed once, and no other" (scenario: Scenario
   expect unprinted == []
 }
 
-test "the incidents and the log are printed whole, and in order" (scenario: Scenario) {
-  run = simulator.run(scenario.settings())
-  text = whole_run(run)
-  expect rows_of(text, "Incidents")
-    == run.history.incidents.map(((tick, incident)) => "{tick} {describe(incident)}")
-
-  rows = rows_of(text, "Log")
-  expect rows.size == run.state.copies.size
-  for position, chain in run.state.copies {
-    expect rows[position]
-      == if chain[0] is some(:entry(entry)) {
-        link = entry.link.map(target => "{target}") else "-"
-        "{position} {link} {entry.line.writer} {entry.line.service} {entry.line.text}"
-      } else {
-        "{position} (junk)"
-      }
-  }
-}
-
 test "each service's row counts its lines, and the positions read for them" (scenario: Scenario) {
   run = simulator.run(scenario.settings())
   var expected = List<Text>()
@@ -109,6 +111,10 @@ test "each service's row counts its lines, and the positions read for them" (sce
 
   expect rows_of(whole_run(run), "Services, by their links") == expected
 }
+
+// A script's report.
+
+expect scripted_run(rehearse("down 0.0")) == "Steps: none\n\nLog: none\n\n"
 
 test "a script's steps and log call the writers by their names" {
   script = "begin ann 0 api a;restart;begin bob 1 db b  c;resume ann;down 2.0;append cy db d;read"
@@ -139,6 +145,8 @@ test "a finished read lists its lines in the log's order, though it found them b
   expect text.lines()[5..8]
     == ["   4  found 0 s x", "   4  found 2 s z\t!", "   4  positions read: 2"]
 }
+
+// The characters of a line's text.
 
 // The characters that README.md says are printed as U+FFFD.
 fn is_replaced(character: Char) -> Bool {
@@ -176,8 +184,6 @@ test "every character of a text is printed, as itself or as U+FFFD" {
   expect_printed_whole(codes.filter_map(code => Char.of(code)))
 }
 
-test "so is one that's alone, first or last" (first: Char, rest: List<Char>) {
+test "a character is printed even if it's alone, first or last" (first: Char, rest: List<Char>) {
   expect_printed_whole([first] + rest)
 }
-
-expect scripted_run(rehearse("down 0.0")) == "Steps: none\n\nLog: none\n\n"

@@ -4,6 +4,8 @@ import ./samples { Scenario }
 const no_kills = Settings { writer_kills: 0, counter_kills: 0 }
 const calm = Settings { ..no_kills, delay: 1, loss: 0, repeats: 0 }
 
+// The machines, the network and the seed.
+
 test "on a calm network every line takes one position, and nothing is repaired" {
   outcome = run(calm)
   expect outcome.state.copies.size == 24 and outcome.state.receipts.size == 24
@@ -68,6 +70,8 @@ test "a seed repeats its run, and another seed gives another" {
 
 expect run(Settings { lines: 0, writer_kills: 0 }).state.copies.is_empty()
 
+// Kills and other incidents.
+
 fn Run.count(self, is_wanted: fn(Incident) -> Bool) -> Int {
   @history.incidents.count(((_, incident)) => is_wanted(incident))
 }
@@ -89,143 +93,6 @@ test "a stormy run has both kinds of repair, repeated positions, and each way to
   expect outcome.count(incident => incident is :lost(_, _, :to_junk)) > 0
   expect outcome.count(incident => incident is :lost(_, _, :to_seal)) > 0
   expect outcome.count(incident => incident is :lost(_, _, :to_writer(_))) > 0
-}
-
-// The machines keep rule 6, so the next tests have to break it for them.
-// Here the readers never repair anything, as they wait far longer than the settings say.
-pub fn run_with_idle_readers() -> Run {
-  settings = Settings { ..calm, seed: 1, lines: 4, writers: 1, readers: 1, writer_kills: 2 }
-  var simulator = Simulator.new(Settings { ..settings, patience: 1 << 40 })
-  simulator.settings = settings
-  simulator.run_to_end()
-}
-
-test "a run is stopped if its readers never get past a dead writer" {
-  outcome = run_with_idle_readers()
-  expect outcome.state.is_stuck and outcome.state.receipts.size == 2
-}
-
-test "a run is stopped if one writer never finishes, but not until the others have" {
-  var simulator = Simulator.new(no_kills)
-  simulator.dead_writers.add(0)  // It goes on asking, and hears nothing.
-  outcome = simulator.run_to_end()
-  expect outcome.state.is_stuck and outcome.state.receipts.size == 23
-}
-
-test "a run is stopped if the counter never comes back" {
-  var simulator = Simulator.new(no_kills)
-  simulator.counter_downtime = 1 << 40
-  expect simulator.run_to_end().state.is_stuck
-}
-
-test "a run is stopped if writers lose every position, though the readers keep reading" {
-  var simulator = Simulator.new(Settings { ..calm, writers: 1, readers: 1 })
-  cluster.seal_for_good(edit simulator.cluster)
-  outcome = simulator.run_to_end()
-  expect outcome.state.is_stuck and outcome.state.receipts.is_empty()
-  expect outcome.readers[0].seen.size > 100
-}
-
-test "a run is stopped if a writer goes on taking positions after the last line" {
-  var simulator = Simulator.new(calm)
-  while not simulator.is_finished() { simulator.tick() }
-  simulator.submit_line(0)
-  simulator.dead_writers.add(0)  // It goes on asking, and hears nothing.
-
-  // The readers fill each of its holes, but that brings the end no nearer.
-  expect not simulator.makes_progress(1000)
-  expect simulator.run_to_end().state.is_stuck
-}
-
-test "it's stuck even if it takes none for a while, and the readers have plenty to read" {
-  var simulator = Simulator.new(Settings { ..calm, lines: 400, writers: 400 })
-  while simulator.is_writing() or simulator.cluster.readers[0].seen.is_empty() { simulator.tick() }
-  simulator.submit_line(0)
-  simulator.dead_writers.add(0)
-  simulator.counter_downtime = 2 * simulator.ticks_to_progress()
-  expect simulator.is_stuck()
-}
-
-// Ways in which a writer can be kept from ever finishing. All but the last keep the readers busy.
-type Fault = it_hears_nothing | heads_refuse_entries | counter_stays_down
-type Tick = Int where 0 <= it <= 500
-
-test "a run that can't finish is stopped, whatever keeps it going and whenever that began" (
-  scenario: Scenario,
-  fault: Fault,
-  fault_tick: Tick,
-) {
-  var simulator = Simulator.new(scenario.settings())
-  _ = simulator.makes_progress(fault_tick)
-
-  // If the lines have run out by now, this is one that the run isn't counting on.
-  victim = simulator.cluster.add_writer()
-  simulator.workers.push(Worker { id: victim })
-  simulator.submit_line(victim)
-  match fault {
-    :it_hears_nothing => simulator.dead_writers.add(victim)
-    :heads_refuse_entries => cluster.seal_for_good(edit simulator.cluster)
-    :counter_stays_down => simulator.counter_downtime = 1 << 40
-  }
-
-  expect simulator.run_to_end().state.is_stuck
-}
-
-test "a run that's only slow isn't stopped, and being suspected doesn't change it" {
-  short = Settings { lines: 2, writers: 1, readers: 1, writer_kills: 1, chain_length: 2 }
-  settings =
-    each(Settings { ..short, loss: 95 }, Settings { ..short, patience: 3 * suspicious_ticks })
-  var unwatched = Simulator.new(settings)
-  while not unwatched.is_finished() { unwatched.tick() }
-  expect unwatched.history.ticks > 3 * suspicious_ticks
-
-  outcome = run(settings)
-  expect not outcome.state.is_stuck and outcome.history == unwatched.history
-  expect outcome.state.submitted == unwatched.submitted
-}
-
-test "a good run never looks stuck, wherever it's tried" (scenario: Scenario) {
-  var simulator = Simulator.new(scenario.settings())
-  while not simulator.is_finished() {
-    expect not simulator.is_stuck()
-    _ = simulator.makes_progress(1 + Sim.below(100))
-  }
-}
-
-test "nor does one whose requests for positions arrive after the last line" {
-  var simulator = Simulator.new(Settings { ..no_kills, lines: 2, chain_length: 1, delay: 500 })
-  while simulator.is_writing() { simulator.tick() }
-  expect simulator.cluster.in_flight.any(packet => packet.message is :ask_position(_))
-  expect not simulator.is_stuck()
-}
-
-test "nor does one whose counter repeats a long stretch of positions that are now junk" {
-  var simulator = Simulator.new(Settings { ..calm, lines: 1, writers: 1, patience: 0 })
-
-  // Its tickets are lost for a while. The readers hear how far they go, but haven't filled them.
-  simulator.dead_writers.add(0)
-  simulator.submit_line(0)
-  for _ in 0..1200 {
-    simulator.tick_worker(0)
-    while not simulator.cluster.in_flight.is_empty() { simulator.carry(0) }
-  }
-
-  simulator.cluster.tick_reader(0)
-  for _ in 0..2 { simulator.carry(0) }
-
-  // So the counter resumes at 0, and they fill them all before the writer is back.
-  simulator.cluster.restart_counter()
-  simulator.cluster.tick_counter()
-  while not simulator.cluster.in_flight.is_empty() { simulator.carry(0) }
-  while simulator.cluster.readers[0].covered < 100 {
-    simulator.cluster.tick_reader(0)
-    simulator.carry(0)
-    simulator.carry(0)
-  }
-
-  simulator.dead_writers.clear()
-  expect not simulator.is_stuck()
-  expect simulator.run_to_end().state.receipts.map(receipt => receipt.position) == [100]
 }
 
 // The incidents that a tick must have had, judging only by the machines before and after it. Lost
@@ -272,4 +139,144 @@ test "every kill, restart and repeat is noted in its tick, and the dead stay dea
       expect simulator.cluster.writers[id] == before.cluster.writers[id]
     }
   }
+}
+
+// Runs that are stuck. The machines keep rule 6, so these tests have to break it for them.
+
+// Here the readers never repair anything, as they wait far longer than the settings say.
+pub fn run_with_idle_readers() -> Run {
+  settings = Settings { ..calm, seed: 1, lines: 4, writers: 1, readers: 1, writer_kills: 2 }
+  var simulator = Simulator.new(Settings { ..settings, patience: 1 << 40 })
+  simulator.settings = settings
+  simulator.run_to_end()
+}
+
+test "a run is stopped if its readers never get past a dead writer" {
+  outcome = run_with_idle_readers()
+  expect outcome.state.is_stuck and outcome.state.receipts.size == 2
+}
+
+test "a run is stopped if one writer never finishes, but not until the others have" {
+  var simulator = Simulator.new(no_kills)
+  simulator.dead_writers.add(0)  // It goes on asking, and hears nothing.
+  outcome = simulator.run_to_end()
+  expect outcome.state.is_stuck and outcome.state.receipts.size == 23
+}
+
+test "a run is stopped if the counter never comes back" {
+  var simulator = Simulator.new(no_kills)
+  simulator.counter_downtime = 1 << 40
+  expect simulator.run_to_end().state.is_stuck
+}
+
+test "a run is stopped if writers lose every position, though the readers keep reading" {
+  var simulator = Simulator.new(Settings { ..calm, writers: 1, readers: 1 })
+  cluster.seal_for_good(edit simulator.cluster)
+  outcome = simulator.run_to_end()
+  expect outcome.state.is_stuck and outcome.state.receipts.is_empty()
+  expect outcome.readers[0].seen.size > 100
+}
+
+test "a run is stopped if a writer goes on taking positions after the last line" {
+  var simulator = Simulator.new(calm)
+  while not simulator.is_finished() { simulator.tick() }
+  simulator.submit_line(0)
+  simulator.dead_writers.add(0)  // It goes on asking, and hears nothing.
+
+  // The readers fill each of its holes, but that brings the end no nearer.
+  expect not simulator.makes_progress(1000)
+  expect simulator.run_to_end().state.is_stuck
+}
+
+test "a run is stuck even if its stuck writer takes no position while the readers catch up" {
+  var simulator = Simulator.new(Settings { ..calm, lines: 400, writers: 400 })
+  while simulator.is_writing() or simulator.cluster.readers[0].seen.is_empty() { simulator.tick() }
+  simulator.submit_line(0)
+  simulator.dead_writers.add(0)
+  simulator.counter_downtime = 2 * simulator.ticks_to_progress()
+  expect simulator.is_stuck()
+}
+
+// Ways in which a writer can be kept from ever finishing. All but the last keep the readers busy.
+type Fault = it_hears_nothing | heads_refuse_entries | counter_stays_down
+type Tick = Int where 0 <= it <= 500
+
+test "a run that can't finish is stopped, whatever keeps it going and whenever that began" (
+  scenario: Scenario,
+  fault: Fault,
+  fault_tick: Tick,
+) {
+  var simulator = Simulator.new(scenario.settings())
+  _ = simulator.makes_progress(fault_tick)
+
+  // If the lines have run out by now, this is one that the run isn't counting on.
+  victim = simulator.cluster.add_writer()
+  simulator.workers.push(Worker { id: victim })
+  simulator.submit_line(victim)
+  match fault {
+    :it_hears_nothing => simulator.dead_writers.add(victim)
+    :heads_refuse_entries => cluster.seal_for_good(edit simulator.cluster)
+    :counter_stays_down => simulator.counter_downtime = 1 << 40
+  }
+
+  expect simulator.run_to_end().state.is_stuck
+}
+
+// Runs that aren't stuck.
+
+test "a run that's only slow isn't stopped, and being suspected doesn't change it" {
+  short = Settings { lines: 2, writers: 1, readers: 1, writer_kills: 1, chain_length: 2 }
+  settings =
+    each(Settings { ..short, loss: 95 }, Settings { ..short, patience: 3 * suspicious_ticks })
+  var unwatched = Simulator.new(settings)
+  while not unwatched.is_finished() { unwatched.tick() }
+  expect unwatched.history.ticks > 3 * suspicious_ticks
+
+  outcome = run(settings)
+  expect not outcome.state.is_stuck and outcome.history == unwatched.history
+  expect outcome.state.submitted == unwatched.submitted
+}
+
+test "a good run never looks stuck, wherever it's tried" (scenario: Scenario) {
+  var simulator = Simulator.new(scenario.settings())
+  while not simulator.is_finished() {
+    expect not simulator.is_stuck()
+    _ = simulator.makes_progress(1 + Sim.below(100))
+  }
+}
+
+test "a run doesn't look stuck if requests for positions arrive after the last line" {
+  var simulator = Simulator.new(Settings { ..no_kills, lines: 2, chain_length: 1, delay: 500 })
+  while simulator.is_writing() { simulator.tick() }
+  expect simulator.cluster.in_flight.any(packet => packet.message is :ask_position(_))
+  expect not simulator.is_stuck()
+}
+
+test "a run doesn't look stuck if its counter repeats many positions that are now junk" {
+  var simulator = Simulator.new(Settings { ..calm, lines: 1, writers: 1, patience: 0 })
+
+  // Its tickets are lost for a while. The readers hear how far they go, but haven't filled them.
+  simulator.dead_writers.add(0)
+  simulator.submit_line(0)
+  for _ in 0..1200 {
+    simulator.tick_worker(0)
+    while not simulator.cluster.in_flight.is_empty() { simulator.carry(0) }
+  }
+
+  simulator.cluster.tick_reader(0)
+  for _ in 0..2 { simulator.carry(0) }
+
+  // So the counter resumes at 0, and they fill them all before the writer is back.
+  simulator.cluster.restart_counter()
+  simulator.cluster.tick_counter()
+  while not simulator.cluster.in_flight.is_empty() { simulator.carry(0) }
+  while simulator.cluster.readers[0].covered < 100 {
+    simulator.cluster.tick_reader(0)
+    simulator.carry(0)
+    simulator.carry(0)
+  }
+
+  simulator.dead_writers.clear()
+  expect not simulator.is_stuck()
+  expect simulator.run_to_end().state.receipts.map(receipt => receipt.position) == [100]
 }
