@@ -1,6 +1,7 @@
 #!/bin/sh
 # Runs the built program on long scripts, from a file and from a pipe.
 set -eu
+. "$(dirname "$0")/rehearse.inc"
 
 # Each of 100,000 lines has a writer of its own, and one of 1,000 services.
 awk 'BEGIN {
@@ -8,8 +9,7 @@ awk 'BEGIN {
   print "read"
   for (n = 0; n < 1000; n++) print "read s" n
 }' > script
-timeout 60 "$PROGRAM" --script script > report
-grep -qx 'Broken rules: 0\.' report
+rehearse --script script
 grep -qx '100001  positions read: 100000' report
 test "$(grep -c 'positions read: 100$' report)" = 1000
 awk '$1 == "append" { print NR - 1, $3, $4, $5 }' script > given
@@ -20,8 +20,7 @@ cmp given found
 awk 'BEGIN {
   for (n = 0; n < 100000; n++) print "begin w" n, n % 2, "api line", n "\nkill w" n
   print "restart\nread api"
-}' | timeout 60 "$PROGRAM" --script - > report
-grep -qx 'Broken rules: 0\.' report
+}' | rehearse --script -
 test "$(grep -c 'filled with junk on' report)" = 50000
 test "$(grep -c 'completed writer' report)" = 50000
 test "$(grep -c ' found ' report)" = 50000
@@ -33,8 +32,7 @@ awk 'BEGIN {
   }
   print "read"
 }' > script
-timeout 60 "$PROGRAM" --script script > report
-grep -qx 'Broken rules: 0\.' report
+rehearse --script script
 test "$(grep -c 'standby takes over' report)" = 100000
 test "$(grep -c 'standby wins' report)" = 50000
 awk '$1 == "begin" { print $4, $5, $6 }' script > given
@@ -46,6 +44,5 @@ awk 'BEGIN {
   print "down 0.0\nappend w0 api the  line"
   for (n = 0; n < 100000; n++) print "kill w" n "\nhandover w" n, "w" n + 1
   print "up 0.0\nresume w100000\nread api"
-}' | timeout 60 "$PROGRAM" --script - --chains 1 > report
-grep -qx 'Broken rules: 0\.' report
+}' | rehearse --script - --chains 1
 test "$(grep ' found ' report)" = '200005  found 100000 api the  line'
