@@ -1,9 +1,11 @@
-// Checks a run against the rules, using only its record and none of the machines' logic.
+// Checks a random run or a script against the rules, using only its record and none of the
+// machines' logic.
 import ./end_state { EndState }
-import ./history { Run }
-import ./log { Line, Position, Value }
+import ./history { History, Run }
+import ./log { Line, Position, Service, Value }
 import ./names { Names }
-import ./reader { Sighting }
+import ./reader { Reader, Sighting }
+import ./reads { Sightings }
 import ./transcript { Transcript }
 
 pub type Violation =
@@ -35,113 +37,55 @@ pub fn Violation.message(self, names: Names = :numbers) -> Text {
   }
 }
 
-pub fn violations(run: Run) -> List<Violation> {
-  var found = List<Violation>()
-  if run.state.is_stuck { found.push(:stuck) }
-  for reader in run.readers {
-    if reader.stage is :reading(lookup, _) { found.push(:blocked(reader.id, lookup.position())) }
-  }
-
-  for position, copies in run.state.copies {
-    if copies.any(held => held is none or held != copies[0]) { found.push(:unsettled(position)) }
-  }
-
+// A random run has to finish everything, but for the lines of the writers that were killed. So its
+// chains have to be full, no reader may still be reading, and the log is what the tails hold.
+pub fn random_run_violations(run: Run) -> List<Violation> {
   lines = run.state.lines()
-  for reader in run.readers {
-    for sighting in reader.seen {
-      if is_misread(run.state, sighting) { found.push(:misread(reader.id, sighting.position)) }
-    }
-
-    wanted = lines.filter(((_, line)) => reader.service is none or reader.service == line.service)
-    if reader.lines() != wanted { found.push(:wrong_lines(reader.id)) }
-  }
-
-  var killed = Set<Size>()
-  for (_, incident) in run.history.incidents {
-    if incident is :writer_killed(writer, _, _) { killed.add(writer) }
-  }
-
-  found + check_receipts(run.state, killed) + check_lines(run.state, lines)
+  check_not_stuck(run.state)
+    + check_not_blocked(run.readers)
+    + check_chains(run.state, must_be_full: true)
+    + check_readers(run.state, run.readers, lines)
+    + check_receipts(run.state, excused: killed_writers(run.history))
+    + check_lines(run.state, lines)
 }
 
-// A script may leave chains half-written, and writers and readers partway. So a line counts as in
-// the log once it's at a head.
+// A script may leave chains half-written, and writers and readers partway. So the log is what the
+// heads hold. It keeps no readers, only what they saw and found, and only it has handovers.
 pub fn script_violations(transcript: Transcript) -> List<Violation> {
-  state = transcript.state
-  var found = List<Violation>(), lines = List<(Position, Line)>()
-  if state.is_stuck { found.push(:stuck) }
+  lines = lines_at_heads(transcript.state)
+  check_not_stuck(transcript.state)
+    + check_chains(transcript.state, must_be_full: false)
+    + check_sightings(transcript.state, transcript.sightings)
+    + check_handovers(transcript, lines)
+    + check_findings(transcript, lines)
+    + check_receipts(transcript.state, excused: held_up_writers(transcript))
+    + check_lines(transcript.state, lines)
+}
+
+// What both audits use.
+
+fn check_not_stuck(state: EndState) -> List<Violation> {
+  if state.is_stuck { [:stuck] } else { [] }
+}
+
+fn check_chains(state: EndState, must_be_full: Bool) -> List<Violation> {
+  var found = List<Violation>()
   for position, copies in state.copies {
-    filled = copies.count(held => held is not none)
-    if copies[..filled].any(held => held is none or held != copies[0]) {
+    if not is_copied_down(copies) or (must_be_full and copies.any(held => held is none)) {
       found.push(:unsettled(position))
     }
-
-    if copies[0] is some(:entry(entry)) { lines.push((position, entry.line)) }
-  }
-
-  transcript.sightings.for_each((reader, sighting) => {
-    if is_misread(state, sighting) { found.push(:misread(reader, sighting.position)) }
-  })
-
-  var held_up = Set<Size>()
-  for (_, happening) in transcript.happenings {
-    if happening is :paused(writer, _) | :waits(:writer(writer), _) { held_up.add(writer) }
-    if happening is :won(writer, _) { held_up.swap_remove(writer) }
-  }
-
-  found.append(check_handovers(transcript, lines))
-  found
-    + check_reads(transcript, lines)
-    + check_receipts(state, held_up)
-    + check_lines(state, lines)
-}
-
-// A line that was handed over is the last that its dead writer was given. That writer's copy has to
-// be where the handover said, or nowhere if the line was appended again.
-fn check_handovers(transcript: Transcript, lines: [(Position, Line)]) -> List<Violation> {
-  var said = Map<Size, Position?>(), numbers = Map<Size, Size>(), actual = Map<Size, Position>()
-  for (_, happening) in transcript.happenings {
-    if happening is :took_over(_, from, stored_at) { said[from] = stored_at }
-  }
-
-  for line in transcript.state.submitted {
-    if said.has(line.writer) { numbers[line.writer] = line.number }
-  }
-
-  for (position, line) in lines {
-    if numbers.get(line.writer) == line.number { actual[line.writer] = position }
-  }
-
-  var found = List<Violation>()
-  for from, stored_at in said {
-    if actual.get(from) != stored_at { found.push(:wrong_handover(from)) }
   }
 
   found
 }
 
-// A read that finished has to have found its lines as far as the log went then, even any that only
-// got there later.
-fn check_reads(transcript: Transcript, lines: [(Position, Line)]) -> List<Violation> {
-  var found = List<Violation>()
-  by_service = lines.group_by(((_, line)) => copy line.service)
-  for (_, happening) in transcript.happenings {
-    :finished(findings) = happening else continue
-    wanted: [(Position, Line)] = if findings.service is some(service) {
-      by_service.get(service) else []
-    } else {
-      lines
-    }
-
-    count = wanted.partition_point(((position, _)) => position < findings.end)
-    if findings.lines != wanted[..count] { found.push(:wrong_lines(findings.reader)) }
+// Each node after the head holds nothing, or what the node before it holds.
+fn is_copied_down(copies: [Value?]) -> Bool {
+  for rank in 1..copies.size {
+    if copies[rank] is not none and copies[rank] != copies[rank - 1] { return false }
   }
 
-  found
-}
-
-fn is_misread(state: EndState, sighting: Sighting) -> Bool {
-  state.value_at(sighting.position) != sighting.value
+  true
 }
 
 // The `excused` writers needn't have finished.
@@ -177,4 +121,130 @@ fn check_lines(state: EndState, lines: [(Position, Line)]) -> List<Violation> {
   }
 
   found
+}
+
+// What a reader saw at a position has to be there still.
+fn check_sighting(edit found: List<Violation>, state: EndState, reader: Size, sighting: Sighting) {
+  if state.value_at(sighting.position) != sighting.value {
+    found.push(:misread(reader, sighting.position))
+  }
+}
+
+// The log's lines, and each service's, in order.
+type Index { all: [(Position, Line)], by_service: Map<Service, List<(Position, Line)>> }
+
+fn Index.of(lines: [(Position, Line)]) -> Index {
+  Index { all: lines, by_service: lines.group_by(((_, line)) => copy line.service) }
+}
+
+// What a read of this service, or with none of the whole log, has to have found before `end`.
+fn Index.wanted(self, service: Service?, end: Position) -> [(Position, Line)] {
+  lines: [(Position, Line)] = if service is some(name) {
+    @by_service.get(name) else []
+  } else {
+    @all
+  }
+
+  lines[..lines.partition_point(((position, _)) => position < end)]
+}
+
+// What only a random run's audit uses.
+
+fn check_not_blocked(readers: [Reader]) -> List<Violation> {
+  var found = List<Violation>()
+  for reader in readers {
+    if reader.stage is :reading(lookup, _) { found.push(:blocked(reader.id, lookup.position())) }
+  }
+
+  found
+}
+
+// Each reader has to have found its lines as far as the very end of the log.
+fn check_readers(state: EndState, readers: [Reader], lines: [(Position, Line)]) -> List<Violation> {
+  var found = List<Violation>()
+  index = Index.of(lines)
+  for reader in readers {
+    for sighting in reader.seen { check_sighting(edit found, state, reader.id, sighting) }
+    if reader.lines() != index.wanted(reader.service, end: state.copies.size) {
+      found.push(:wrong_lines(reader.id))
+    }
+  }
+
+  found
+}
+
+fn killed_writers(history: History) -> Set<Size> {
+  var killed = Set<Size>()
+  for (_, incident) in history.incidents {
+    if incident is :writer_killed(writer, _, _) { killed.add(writer) }
+  }
+
+  killed
+}
+
+// What only a script's audit uses.
+
+fn lines_at_heads(state: EndState) -> List<(Position, Line)> {
+  var lines = List<(Position, Line)>()
+  for position, copies in state.copies {
+    if copies[0] is some(:entry(entry)) { lines.push((position, entry.line)) }
+  }
+
+  lines
+}
+
+fn check_sightings(state: EndState, sightings: Sightings) -> List<Violation> {
+  var found = List<Violation>()
+  sightings.for_each((reader, sighting) => check_sighting(edit found, state, reader, sighting))
+  found
+}
+
+// A read that finished has to have found its lines as far as the log went then, even any that only
+// got there later.
+fn check_findings(transcript: Transcript, lines: [(Position, Line)]) -> List<Violation> {
+  var found = List<Violation>()
+  index = Index.of(lines)
+  for (_, happening) in transcript.happenings {
+    :finished(findings) = happening else continue
+    if findings.lines != index.wanted(findings.service, findings.end) {
+      found.push(:wrong_lines(findings.reader))
+    }
+  }
+
+  found
+}
+
+// A line that was handed over is the last that its dead writer was given. That writer's copy has to
+// be where the handover said, or nowhere if the line was appended again.
+fn check_handovers(transcript: Transcript, lines: [(Position, Line)]) -> List<Violation> {
+  var said = Map<Size, Position?>(), numbers = Map<Size, Size>(), actual = Map<Size, Position>()
+  for (_, happening) in transcript.happenings {
+    if happening is :took_over(_, from, stored_at) { said[from] = stored_at }
+  }
+
+  for line in transcript.state.submitted {
+    if said.has(line.writer) { numbers[line.writer] = line.number }
+  }
+
+  for (position, line) in lines {
+    if numbers.get(line.writer) == line.number { actual[line.writer] = position }
+  }
+
+  var found = List<Violation>()
+  for from, stored_at in said {
+    if actual.get(from) != stored_at { found.push(:wrong_handover(from)) }
+  }
+
+  found
+}
+
+// The writers that paused or waited, and haven't won since. That includes any killed meanwhile.
+fn held_up_writers(transcript: Transcript) -> Set<Size> {
+  var held_up = Set<Size>()
+  for (_, happening) in transcript.happenings {
+    if happening is :paused(writer, _) | :waits(:writer(writer), _) { held_up.add(writer) }
+    if happening is :won(writer, _) { held_up.swap_remove(writer) }
+  }
+
+  held_up
 }

@@ -1,5 +1,3 @@
-import ./log { Entry }
-import ./reader { Reader }
 import ./reads { Findings }
 import ./samples { Scenario, rehearse }
 import ./settings { Settings }
@@ -22,7 +20,7 @@ expect Violation.wrong_handover(0).message(:given(["ann", "bob"]))
 // The audit of a random run: its chains, its readers, its receipts and its lines.
 
 test "no run breaks a rule" (scenario: Scenario) {
-  expect violations(simulator.run(scenario.settings())) == []
+  expect random_run_violations(simulator.run(scenario.settings())) == []
 }
 
 // One writer puts three lines at positions 0 to 2, and the tests below then tamper with the record.
@@ -41,62 +39,62 @@ fn calm_run() -> Run {
 test "it notices a chain that's half-written, or whose nodes disagree" {
   var run = calm_run()
   run.state.copies[1][each(0, 1)] = each(none, some(Value.junk))
-  expect violations(run) == [Violation.unsettled(1)]
+  expect random_run_violations(run) == [Violation.unsettled(1)]
 }
 
 test "it notices an entry that turned to junk" {
   var run = calm_run()
   for edit held in run.state.copies[2] { held = :junk }
-  expect violations(run).has(:misread(0, 2))
-  expect violations(run).has(:false_receipt(2))
+  expect random_run_violations(run).has(:misread(0, 2))
+  expect random_run_violations(run).has(:false_receipt(2))
 }
 
 test "it notices a service's reader that missed its lines" {
   var run = calm_run()
   run.readers.push(Reader.new(9, patience: 0, service: run.state.submitted[0].service))
-  expect violations(run) == [Violation.wrong_lines(9)]
+  expect random_run_violations(run) == [Violation.wrong_lines(9)]
 }
 
 test "it notices a receipt for another line's position" {
   var run = calm_run()
   run.state.receipts[0].position = 1
-  expect violations(run) == [Violation.false_receipt(1)]
+  expect random_run_violations(run) == [Violation.false_receipt(1)]
 }
 
 test "a kill excuses only the writer that was killed" {
   var run = calm_run()
   _ = run.state.receipts.pop()
   run.history.incidents.push((9, :writer_killed(1, 2, 0)))
-  expect violations(run) == [Violation.unfinished(0)]
+  expect random_run_violations(run) == [Violation.unfinished(0)]
   run.history.incidents.push((9, :writer_killed(0, 2, 0)))
-  expect violations(run) == []
+  expect random_run_violations(run) == []
 }
 
 test "it notices a line that nobody submitted, and a live writer that never finished" {
   var run = calm_run()
   _ = run.state.submitted.remove(0)
   _ = run.state.receipts.pop()
-  expect violations(run) == [Violation.unfinished(0), :invented(0)]
+  expect random_run_violations(run) == [Violation.unfinished(0), :invented(0)]
 }
 
 test "it notices a line whose text or service isn't what its writer was given" {
   var run = calm_run()
   edit given = run.state.submitted[1]
   if each(true, false) { given.text = "other" } else { given.service = "other" }
-  expect violations(run) == [Violation.invented(1)]
+  expect random_run_violations(run) == [Violation.invented(1)]
 }
 
 test "it notices a line that's there twice, and that readers didn't find" {
   var run = calm_run()
   run.state.copies.push(copy run.state.copies[2])
-  expect violations(run).has(:out_of_turn(3))
-  expect violations(run).has(:wrong_lines(0))
+  expect random_run_violations(run).has(:out_of_turn(3))
+  expect random_run_violations(run).has(:wrong_lines(0))
 }
 
 test "it notices a writer's lines out of order" {
   var run = calm_run()
   run.state.copies.swap(1, 2)
-  expect violations(run).has(:out_of_turn(1))
+  expect random_run_violations(run).has(:out_of_turn(1))
 }
 
 // The audit of a script: its chains, its reads, its handovers, its receipts and its lines.

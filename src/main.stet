@@ -59,7 +59,7 @@ fn rehearse(layout: Layout) -> u8 {
 
 // Returns the exit status.
 fn print_and_audit(run: Run, service: Source?) -> u8 {
-  violations = audit.violations(run)
+  violations = audit.random_run_violations(run)
   output = match service {
     some(source) => report.one_service(run, source.name)
     none => report.whole_run(run) + verdict(violations)
