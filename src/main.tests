@@ -1,7 +1,9 @@
 // These tests run the real main on a simulated machine, to check its options and exit statuses.
 // script_reports.tests and script_text.tests run it on whole scripts.
+import cli
 import server/scenarios { CommandResult, run_command, start_command, write_file }
 import ./samples
+import ./settings { Settings }
 
 const seed_2: [u8] = embed "../test/seed-2.out"
 const seed_24: [u8] = embed "../test/seed-24.out"
@@ -79,7 +81,7 @@ fn main_with_broken_rules() -> u8 {
   var run = simulator.run(Settings { seed: 2, lines: 6, writer_kills: 2 })
   run.state.copies[1][0] = :junk
   run.state.receipts[0].position = 4
-  print_and_audit(run, options.service)
+  print_and_audit(:simulated(run, options.service))
 }
 
 const broken_rules = """
@@ -96,7 +98,9 @@ test "it exits with 1 if a rule was broken, says which, and still prints the run
   })
 }
 
-fn main_that_gets_stuck() -> u8 { print_and_audit(simulator.run_with_idle_readers(), none) }
+fn main_that_gets_stuck() -> u8 {
+  print_and_audit(:simulated(simulator.run_with_idle_readers(), none))
+}
 
 test "it exits with 1 if the run got stuck, and says where" with scenarios {
   scenarios.run(main_that_gets_stuck, autostart: false, () => {
@@ -116,7 +120,7 @@ test "it exits with 1 if the run got stuck, and says where" with scenarios {
 fn main_with_a_spoiled_script() -> u8 {
   var transcript = samples.rehearse("append ann api one") catch _ { return 2 }
   transcript.state.receipts.clear()
-  print_and_audit_script(transcript)
+  print_and_audit(:rehearsed(transcript))
 }
 
 test "it exits with 1 if a script's run broke a rule, and still prints it" with scenarios {

@@ -23,12 +23,8 @@ pub data Settings {
   service: Source? = none,  // print only this service's lines, as its backward links find them
   // rehearse its steps (- is standard input), with only --chains and --chain-length
   script: Text? = none,
-} where script is not none or writer_kills <= lines, "--writer-kills can't be more than --lines"
+}
+  // Beside --script both options are refused anyway, and the message has to say that instead.
+  where script is not none or writer_kills <= lines, "--writer-kills can't be more than --lines"
 
 pub Settings is cli.Cli { service as "--service", script as "--script FILE" }
-
-// All that may be given with a script. The command line is read again as this, since Settings can't
-// tell an option that was left out from one that was given its default.
-pub data ScriptOptions { script: cli.FileOrDash, chains: Count?, chain_length: Count? }
-
-pub ScriptOptions is cli.Cli { script as "--script FILE" }
