@@ -26,21 +26,15 @@ None.
 10. No step is ever skipped, or taken for text, because a CR came before it.
 
 ## Other rules
-- No node is in two chains, and chains are never rearranged. Only a script takes a node down.
-- A restarted counter seals the head of every chain, and a sealed head refuses entries with older
-  tickets. So the first holder of a repeated position can't win it. If it could, links would skip
-  its line, and a writer's lines could be out of order. Rules 1 to 3 don't depend on the seal.
-- A restarted counter resumes after the last position that any head holds, and answers nobody until
-  every head is sealed.
 - A restarted counter doesn't know whose lines came before it, so each service's first link points
   to the position just before where it resumed. From junk or another service's line, a reader goes
   back one position at a time. A quiet service is therefore slower to read after a restart.
-- A writer that loses a position asks for another. A ticket that's lost or sent twice leaves a hole,
-  which becomes junk like any other.
-- A killed writer stays dead, and without a script a new one takes its place. Its line is in the log
-  if it reached the head in time, and is lost if not. Only a script's `handover` sends it again.
-- A reader can't tell a slow writer from a dead one, so it repairs after `--patience` ticks either
-  way. A repair is printed for each reader whose write gave a node a value that it lacked.
+- A position that's handed out in a packet that's lost, or for a request that's repeated, leaves a
+  hole, which becomes junk like any other.
+- In a random run, a new writer takes a killed one's place, but not its line. That line is in the
+  log if it reached the head in time, and is lost if not.
+- A random run takes no node down, and chains are never rearranged.
+- A repair has a row for each reader whose write gave a node a value that it lacked, and no other.
 - A random run that gets nowhere for 10,000 ticks beyond `--patience` is tried, as a copy, on a
   perfect network. If the copy gets nowhere either, the run is stopped, printed as it stands and
   counted as breaking rule 6. Once the last line is done, a run that hands out more positions is
@@ -50,10 +44,10 @@ None.
   `--repeats 99` each one can arrive a hundred times.
 - `--writer-kills` can't be more than `--lines`, even when it's left at its default of 4.
 - If a rule was broken and output was lost too, the exit status is 3, and the rule is still named.
-- Without a script, the lines are made up, for four services: api, auth, billing and db.
+- A random run's lines are for four services: api, auth, billing and db.
 
 ## Other rules for scripts
-- Any option but `--chains` and `--chain-length` is refused beside `--script`, even at its default.
+- An option that can't go with `--script` is refused even at its default.
 - Words are separated, and lines trimmed, by ASCII white space, so a step or a comment may be
   indented. A byte-order mark is accepted. A step that isn't UTF-8 is malformed.
 - Names are case-sensitive, and a service may be called `counter`. An idle writer may be killed.
@@ -62,8 +56,7 @@ None.
   So the step asks no node about that, and doesn't wait for OLD's chain. A line that's typed again
   is another line, even with the same text.
 - `up` wakes nobody. A `restart` of a counter that's still sealing begins again, with every head.
-- A repair that gave no node a value has no row.
-- A step that neither ends nor waits is stopped, and counted as breaking rule 6. The later steps are
-  left out. A broken rule names a reader by its number, counting the script's reads from 0.
+- If a step has to be stopped, that breaks rule 6, and the later steps are left out.
+- A broken rule names a reader by its number, counting the script's reads from 0.
 - If a position doesn't hold what it was read as, its first reader is named for all that read the
   same there. Each reader that read something else there is checked and named separately.

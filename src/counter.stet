@@ -21,7 +21,9 @@ pub type Counter {
 // The counter of an empty log, which has nothing to seal.
 pub fn Counter.new() -> Counter { Counter {} }
 
-// It will go on from the last position that's stored, so it may repeat some that it handed out.
+// It will go on from the last position that's stored, so it may repeat some that it handed out. The
+// seals keep their first holders from winning those. Otherwise links would skip such a line, and a
+// writer's lines could be out of order. Rules 1 to 3 don't depend on the seals.
 pub fn Counter.restart(edit self, layout: Layout) {
   var unsealed = Set<Size>()
   for chain in 0..layout.chains { unsealed.add(chain) }
