@@ -14,7 +14,13 @@ pub fn Roster.size(self) -> Size { @fates.size }
 
 pub fn Roster.names(self) -> Names { :given(@fates.keys()) }
 
-pub fn Roster.find(self, name: Str) -> Size? { @fates.position(name) }
+pub fn Roster.find(self, name: Str) -> Size? {
+  // The claims about steps find a writer through this, and would hold if two names shared an id.
+  claim (result is none) == not @fates.has(name)
+  claim if result is some(id) { id < @fates.size and @fates.key_at(id) == name }
+
+  @fates.position(name)
+}
 
 pub fn Roster.is_dead(self, id: Size) -> Bool {
   id < @fates.size and @fates.value_at(id) is not :alive
