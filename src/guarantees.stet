@@ -91,6 +91,7 @@ pub proof fn finished_reads_are_exact(cluster: Cluster, id: Size) {
           and (reader.service is none or reader.service == line.service))
     }
   } by {
+    // Each of its lines is in the part that the reader has covered, where it has missed none.
     counter_hides_no_line(cluster, reader.service, position)
     if position < reader.covered { readers_find_their_lines(cluster, id, position, line) }
   }
